@@ -1,0 +1,113 @@
+// The edges of the caller's rings, and where two of them cross.
+import ./exact_point { ExactPoint }
+import ./point { Point, turn }
+
+// The edge from `rings[ring][index]` to the next point of that ring, which may be its first. The
+// numbers are positions in the caller's own lists, so they count repeated corners.
+pub data Edge { ring: Size, index: Size, from: Point, to: Point }
+
+pub Edge is Shown {
+  fn text(self) -> Text { "ring {@ring} edge {@index} {@from}-{@to}" }
+}
+
+// Returns the ring's edges in order, without those of no length that repeated corners make.
+pub fn edges_of(ring: Size, points: [Point]) -> List<Edge> {
+  claim every edge in result { edge.ring == ring and edge.is_part_of(points) }
+
+  var edges = List<Edge>()
+  for index, from in points {
+    to = points[if index + 1 == points.size { 0 } else { index + 1 }]
+    if from != to { edges.push(Edge { ring, index, from, to }) }
+  }
+
+  edges
+}
+
+pub spec fn Edge.is_part_of(self, points: [Point]) -> Bool {
+  @index < points.size and @from == points[@index] and @to == points[(@index + 1) % points.size]
+}
+
+// Says whether the point is on the edge, and isn't one of its ends.
+pub spec fn Edge.passes_through(self, point: ExactPoint) -> Bool {
+  (run, rise) = (@to.x - @from.x, @to.y - @from.y)
+  x = point.x_numerator - @from.x * point.denominator
+  y = point.y_numerator - @from.y * point.denominator
+  run * y == rise * x and 0 < run * x + rise * y < (run * run + rise * rise) * point.denominator
+}
+
+pub spec fn are_parallel(a: Edge, b: Edge) -> Bool {
+  (a.to.x - a.from.x) * (b.to.y - b.from.y) == (a.to.y - a.from.y) * (b.to.x - b.from.x)
+}
+
+// What it means for two edges to really cross.
+pub spec fn cross_at(a: Edge, b: Edge, point: ExactPoint) -> Bool {
+  a.passes_through(point) and b.passes_through(point) and not are_parallel(a, b)
+}
+
+// Returns the point where each edge passes through the other. Edges that only touch, or that run
+// along each other, have none.
+pub fn crossing_point(a: Edge, b: Edge) -> ExactPoint? {
+  claim if result is some(found) { cross_at(a, b, found) }
+
+  if not (straddles(a, b) and straddles(b, a)) { return none }
+
+  // The crossing divides a in the ratio of its ends' distances from b.
+  before = turn(b.from, b.to, a.from).abs()
+  after = turn(b.from, b.to, a.to).abs()
+  x = after * a.from.x + before * a.to.x
+  y = after * a.from.y + before * a.to.y
+  point = exact_point.in_lowest_terms(x, y, before + after)
+
+  // The same point divides b in the ratio of its ends' distances from a.
+  spec b_before = turn(a.from, a.to, b.from).abs()
+  spec b_after = turn(a.from, a.to, b.to).abs()
+  prove b_before + b_after == before + after
+  prove x == b_after * b.from.x + b_before * b.to.x
+  prove y == b_after * b.from.y + b_before * b.to.y
+  proof weighted_mean_is_on_edge(a, point, before, after)
+  proof weighted_mean_is_on_edge(b, point, b_before, b_after)
+  point
+}
+
+// Says whether the ends of `edge` are on opposite sides of the line through `other`.
+fn straddles(edge: Edge, other: Edge) -> Bool {
+  from_side = turn(other.from, other.to, edge.from)
+  to_side = turn(other.from, other.to, edge.to)
+  (from_side < 0 < to_side) or (to_side < 0 < from_side)
+}
+
+proof fn weighted_mean_is_on_edge(edge: Edge, point: ExactPoint, before: Int, after: Int) {
+  spec total = before + after
+
+  require before > 0 and after > 0 and edge.from != edge.to
+  require point.x_numerator * total
+    == (after * edge.from.x + before * edge.to.x) * point.denominator
+  require point.y_numerator * total
+    == (after * edge.from.y + before * edge.to.y) * point.denominator
+
+  claim edge.passes_through(point)
+
+  x = point.x_numerator - edge.from.x * point.denominator
+  y = point.y_numerator - edge.from.y * point.denominator
+  (run, rise) = (edge.to.x - edge.from.x, edge.to.y - edge.from.y)
+  part_of_a_step(x, y, run, rise, before, total, point.denominator)
+}
+
+// If (x, y) / scale is part / total of a step, it points the same way as the step, and is shorter.
+proof fn part_of_a_step(x: Int, y: Int, run: Int, rise: Int, part: Int, total: Int, scale: Int) {
+  require 0 < part < total and scale > 0 and (run != 0 or rise != 0)
+  require x * total == part * run * scale and y * total == part * rise * scale
+  claim run * y == rise * x
+  claim 0 < run * x + rise * y < (run * run + rise * rise) * scale
+
+  whole = (run * run + rise * rise) * scale
+  prove whole > 0
+  prove (run * y - rise * x) * total == 0
+  prove (run * x + rise * y) * total == part * whole
+  share_is_smaller(run * x + rise * y, whole, part, total)
+}
+
+proof fn share_is_smaller(share: Int, whole: Int, part: Int, total: Int) {
+  require 0 < part < total and whole > 0 and share * total == part * whole
+  claim 0 < share < whole
+}

@@ -1,0 +1,128 @@
+// One closed outline, with its repeated corners dropped and its direction settled.
+import ./outline { Location, Measure, along, around, backward, location_in, twice_area_of }
+import ./point { Point, turn }
+
+// With y pointing up, a shell runs counterclockwise and a hole clockwise, so that the filled side
+// is always on the left.
+pub type Role = shell | hole
+
+pub type Ring {
+  pub readonly source: Size,  // The ring's position in the input.
+  // They start at the least one, which isn't repeated at the end.
+  pub readonly corners: List<Point>,
+  pub readonly twice_area: i128,  // Of all that the ring surrounds.
+}
+  claim @twice_area == twice_area_of(@corners)
+
+// This isn't Ring.new, since the package's users could then make a Ring that nothing has checked.
+pub fn normalized(source: Size, points: [Point], role: Role) -> Ring {
+  claim result.source == source
+  claim result.twice_area == twice_area_of(points)
+  claim every point: Point {
+    location_in(result.corners, point) == location_in(points, point)
+  }
+
+  claim match role {
+    :shell => around(result.corners, :shoelace) >= 0
+    :hole => around(result.corners, :shoelace) <= 0
+  }
+
+  distinct = without_repeats(points)
+  area = twice_signed_area(distinct)
+  is_backward = (area < 0) == (role is :shell)
+  directed = if is_backward { reversed(distinct) } else { distinct }
+  Ring { source, corners: from_least_corner(directed), twice_area: area.abs() }
+}
+
+// Says where a point lies in relation to this ring alone, whether it's a shell or a hole.
+pub fn Ring.locate(self, point: Point) -> Location {
+  claim result == location_in(@corners, point)
+
+  var previous = @corners.last() else return :outside
+  var is_on_border = false, is_inside = false
+  for index, corner in @corners {
+    invariant previous == @corners[if index == 0 { @corners.size - 1 } else { index - 1 }]
+    invariant so_far(@corners, index, :contacts(point)) >= 0
+    invariant so_far(@corners, index, :ray_cuts(point)) >= 0
+    invariant is_on_border == (so_far(@corners, index, :contacts(point)) > 0)
+    invariant is_inside == (so_far(@corners, index, :ray_cuts(point)) % 2 == 1)
+
+    if point.is_on_segment(previous, corner) and previous != corner { is_on_border = true }
+    if cuts_ray(point, previous, corner) { is_inside = not is_inside }
+    previous = corner
+  }
+
+  if is_on_border { :border } else if is_inside { :inside } else { :outside }
+}
+
+// The total over the edges that end at the first `count` corners.
+spec fn so_far(corners: [Point], count: Int, measure: Measure) -> Int {
+  if not 0 < count <= corners.size { return 0 }
+  outline.term(measure, corners[corners.size - 1], corners[0]) + along(corners[..count], measure)
+}
+
+// Says whether an edge cuts the ray that runs to the right from the point. A corner that's level
+// with the ray counts as below it, so that the two edges that meet there aren't both counted.
+fn cuts_ray(point: Point, a: Point, b: Point) -> Bool {
+  if (a.y <= point.y) == (b.y <= point.y) { return false }
+  if a.y < b.y { turn(a, b, point) > 0 } else { turn(b, a, point) > 0 }
+}
+
+// The result is positive if the corners run counterclockwise.
+pub fn twice_signed_area(corners: [Point]) -> i128 {
+  claim result == around(corners, :shoelace)
+
+  var previous = corners.last() else return 0
+  var total: i128 = 0
+  for index, corner in corners {
+    invariant previous == corners[if index == 0 { corners.size - 1 } else { index - 1 }]
+    invariant total == so_far(corners, index, :shoelace)
+
+    total += turn(Point(0, 0), previous, corner)
+    previous = corner
+  }
+
+  total
+}
+
+// Drops each point that repeats the one before it, and a last point that repeats the first.
+pub fn without_repeats(points: [Point]) -> List<Point> {
+  claim every measure: Measure { around(result, measure) == around(points, measure) }
+  claim every i in 1..result.size { result[i - 1] != result[i] }
+  claim result.size < 2 or result[0] != result[result.size - 1]
+
+  var kept = List<Point>()
+  for index, point in points {
+    invariant kept.first() == points[..index].first() and kept.last() == points[..index].last()
+    invariant every measure: Measure { along(kept, measure) == along(points[..index], measure) }
+    invariant every i in 1..kept.size { kept[i - 1] != kept[i] }
+
+    if kept.last() != point { kept.push(point) }
+  }
+
+  if kept.size > 1 and kept.first() == kept.last() { kept.truncate(kept.size - 1) }
+  kept
+}
+
+fn reversed(corners: [Point]) -> List<Point> {
+  claim every measure: Measure {
+    around(result, measure) == backward(measure, around(corners, measure))
+  } by {
+    outline.around_reversed(corners, result, measure)
+  }
+
+  corners.reversed()
+}
+
+fn from_least_corner(corners: [Point]) -> List<Point> {
+  claim every measure: Measure { around(result, measure) == around(corners, measure) }
+
+  start = corners.find_min_by(corner => corner) else return []
+  prove every measure: Measure {
+    around(corners[start..] + corners[..start], measure) == around(corners, measure)
+  } by {
+    outline.around_restarted(corners, start, measure)
+  }
+
+  corners[start..] + corners[..start]
+}
