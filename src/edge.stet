@@ -23,6 +23,23 @@ pub fn edges_of(ring: Size, points: [Point]) -> List<Edge> {
   edges
 }
 
+// An edge's left end is the lesser Point, so for a vertical edge it's the bottom.
+internal fn Edge.is_rightward(self) -> Bool { @from < @to }
+
+internal fn Edge.left(self) -> Point {
+  if @is_rightward() { @from } else { @to }
+}
+
+internal fn Edge.right(self) -> Point {
+  if @is_rightward() { @to } else { @from }
+}
+
+// Says whether a has a lower slope than b. A vertical edge has the highest.
+pub fn has_lower_slope(a: Edge, b: Edge) -> Bool {
+  (i128(a.right().y) - a.left().y) * (i128(b.right().x) - b.left().x)
+    < (i128(b.right().y) - b.left().y) * (i128(a.right().x) - a.left().x)
+}
+
 pub spec fn Edge.is_part_of(self, points: [Point]) -> Bool {
   @index < points.size and @from == points[@index] and @to == points[(@index + 1) % points.size]
 }

@@ -1,5 +1,5 @@
 // Points that needn't be on the grid, such as a centroid or the place where two edges cross.
-import ./point { Point }
+import ./point { Point, turn }
 
 // The point (x_numerator / denominator, y_numerator / denominator). It's kept in lowest terms, so
 // `==` says whether two are the same place.
@@ -40,6 +40,39 @@ pub fn ExactPoint.y(self) -> F64 { F64(@y_numerator) / F64(@denominator) }
 // Returns the nearest grid point. A half goes to the even side.
 pub fn ExactPoint.rounded(self) -> Point {
   Point(nearest(@x_numerator, @denominator), nearest(@y_numerator, @denominator))
+}
+
+// Returns none if the point isn't on the grid.
+pub fn ExactPoint.to_point(self) -> Point? {
+  if @denominator == 1 { Point(i32(@x_numerator), i32(@y_numerator)) } else { none }
+}
+
+// The same order as Point's: from left to right, and then from bottom to top.
+pub fn is_before(a: ExactPoint, b: ExactPoint) -> Bool {
+  by_x = compare_scaled(a.x_numerator, b.x_numerator, a.denominator, b.denominator)
+  if by_x != 0 { return by_x < 0 }
+  compare_scaled(a.y_numerator, b.y_numerator, a.denominator, b.denominator) < 0
+}
+
+// Returns a positive number if the point is above a segment, a negative one if it's below, and 0 if
+// it's on it. The point has to be between `left` and `right` in the order of `is_before`.
+pub fn side_of(point: ExactPoint, left: Point, right: Point) -> i128 {
+  if point.to_point() is some(on_grid) { return turn(left, right, on_grid) }
+  if left.x == right.x { return 0 }
+
+  x = point.x_numerator - point.denominator * left.x
+  y = point.y_numerator - point.denominator * left.y
+  compare_scaled(y, x, i128(right.y) - left.y, i128(right.x) - left.x)
+}
+
+// Returns the sign of a - b * times / over. That product may not fit in an i128.
+fn compare_scaled(a: i128, b: i128, times: i128, over: i128) -> Int {
+  if a > scaled(b, times, over, :floor) { return 1 }
+  if a < scaled(b, times, over, :ceiling) { -1 } else { 0 }
+}
+
+fn scaled(number: i128, times: i128, over: i128, rounding: Round) -> i128 {
+  number.mul_div(times, over, rounding) else panic("a coordinate times a denominator fits")
 }
 
 fn nearest(numerator: i128, denominator: i128) -> i32 {

@@ -15,6 +15,11 @@ pub fn Point.new(x: i32, y: i32) -> Point { Point { x, y } }
 // Returns none if a coordinate doesn't fit in an i32. Use this for numbers that come from outside.
 pub fn Point.of(x: Int, y: Int) -> Point? { Point { x: try i32.of(x), y: try i32.of(y) } }
 
+// A number that sorts as the point does, for a radix sort.
+pub fn sort_key(point: Point) -> Int { Int(point.x) * (1 << 32) + (Int(point.y) + (1 << 31)) }
+
+claim every a: Point, b: Point { (sort_key(a) < sort_key(b)) == (a < b) }
+
 // Twice the signed area of the triangle between the origin, a and b.
 pub spec fn wedge(a: Point, b: Point) -> Int { a.x * b.y - a.y * b.x }
 
