@@ -23,6 +23,9 @@ pub fn edges_of(ring: Size, points: [Point]) -> List<Edge> {
   edges
 }
 
+// Says whether the point is on the edge, which includes its ends.
+pub fn Edge.has(self, point: Point) -> Bool { point.is_on_segment(@from, @to) }
+
 // An edge's left end is the lesser Point, so for a vertical edge it's the bottom.
 internal fn Edge.is_rightward(self) -> Bool { @from < @to }
 

@@ -9,7 +9,7 @@ import ./exact_point { ExactPoint, is_before, side_of }
 import ./point { Point, sort_key }
 
 // A point where edges meet. Both lists go from bottom to top, and an edge that passes through the
-// point is in both.
+// point is in both. It comes before any edge that begins there and runs along it.
 pub data Junction {
   at: ExactPoint,
   leftward: List<Edge>,   // The edges that extend to the left of the point.

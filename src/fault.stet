@@ -1,0 +1,69 @@
+// What can be wrong with a set of rings, and where.
+import ./edge { Edge, cross_at, crossing_point }
+import ./exact_point { ExactPoint }
+import ./point { Point }
+
+// Where a fault names two edges, `first` is the one that comes earlier in the input.
+pub type Fault = too_few_corners(ShortRing) | crossing(Crossing) | overlap(Overlap)
+
+// A ring with fewer than three corners, once its repeated ones are dropped.
+pub data ShortRing { ring: Size, corners: List<Point> }
+
+// Two edges that pass through each other.
+pub type Crossing {
+  pub readonly first: Edge,
+  pub readonly second: Edge,
+  pub readonly at: ExactPoint,
+}
+  claim cross_at(@first, @second, @at)
+
+// Two edges that share the stretch between two points.
+pub type Overlap {
+  pub readonly first: Edge,
+  pub readonly second: Edge,
+  pub readonly from: Point,
+  pub readonly to: Point,
+}
+  claim @from != @to
+  claim @first.has(@from) and @first.has(@to) and @second.has(@from) and @second.has(@to)
+
+pub Crossing is Equal
+pub Overlap is Equal
+
+pub Fault is Shown {
+  fn text(self) -> Text {
+    match self {
+      :too_few_corners(short) => "ring {short.ring} has fewer than 3 corners: {short.corners}"
+      :crossing(Crossing { first, second, at }) => "{first} crosses {second} at {at}"
+      :overlap(Overlap { first, second, from, to }) =>
+        "{first} overlaps {second} from {from} to {to}"
+    }
+  }
+}
+
+// Returns a place to mark on a drawing. Only a ring with no points has none.
+pub fn Fault.at(self) -> ExactPoint? {
+  match self {
+    :too_few_corners(short) => ExactPoint.of(try short.corners.first())
+    :crossing(crossing) => crossing.at
+    :overlap(overlap) => ExactPoint.of(overlap.from)
+  }
+}
+
+pub fn crossing_of(a: Edge, b: Edge) -> Fault? {
+  (first, second) = in_input_order(a, b)
+  :crossing(Crossing { first, second, at: try crossing_point(first, second) })
+}
+
+pub fn overlap_of(a: Edge, b: Edge) -> Fault? {
+  from = if a.left() < b.left() { b.left() } else { a.left() }
+  to = if a.right() < b.right() { a.right() } else { b.right() }
+  if from == to or not (a.has(from) and a.has(to) and b.has(from) and b.has(to)) { return none }
+
+  (first, second) = in_input_order(a, b)
+  :overlap(Overlap { first, second, from, to })
+}
+
+fn in_input_order(a: Edge, b: Edge) -> (Edge, Edge) {
+  if (a.ring, a.index) < (b.ring, b.index) { (a, b) } else { (b, a) }
+}

@@ -1,0 +1,41 @@
+import polygons
+import ./drawing { drawn }
+
+fn faults_in(text: Str) -> List<Text> {
+  polygons.find_faults(drawn(text)).map(fault => fault.text())
+}
+
+test "a bow tie's fault names its edges as the caller numbered them" {
+  expect faults_in("0,0 0,0 3,3 3,0 3,0 0,3 0,0")
+    == ["ring 0 edge 1 (0, 0)-(3, 3) crosses ring 0 edge 4 (3, 0)-(0, 3) at (3/2, 3/2)"]
+}
+
+test "every crossing is listed" {
+  expect faults_in("0,0 4,0 4,4 0,4 | 2,2 6,2 6,6 2,6") == [
+    "ring 0 edge 2 (4, 4)-(0, 4) crosses ring 1 edge 3 (2, 6)-(2, 2) at (2, 4)",
+    "ring 0 edge 1 (4, 0)-(4, 4) crosses ring 1 edge 0 (2, 2)-(6, 2) at (4, 2)",
+  ]
+
+  expect faults_in("0,10 6,-8 -10,3 10,3 -6,-8").size == 5
+}
+
+test "a ring needs three corners" {
+  expect faults_in("| 1,1 1,1 1,1 | 0,0 2,2 2,2 0,0") == [
+    "ring 0 has fewer than 3 corners: []",
+    "ring 1 has fewer than 3 corners: [(1, 1)]",
+    "ring 2 has fewer than 3 corners: [(0, 0), (2, 2)]",
+  ]
+}
+
+test "a spike, a flat ring and a shared wall are overlaps" {
+  expect faults_in("0,0 6,0 4,0 4,4")
+    == ["ring 0 edge 0 (0, 0)-(6, 0) overlaps ring 0 edge 1 (6, 0)-(4, 0) from (4, 0) to (6, 0)"]
+
+  expect faults_in("0,0 1,1 2,2") == [
+    "ring 0 edge 0 (0, 0)-(1, 1) overlaps ring 0 edge 2 (2, 2)-(0, 0) from (0, 0) to (1, 1)",
+    "ring 0 edge 1 (1, 1)-(2, 2) overlaps ring 0 edge 2 (2, 2)-(0, 0) from (1, 1) to (2, 2)",
+  ]
+
+  expect faults_in("0,0 2,0 2,4 | 2,1 2,9 5,5")
+    == ["ring 0 edge 1 (2, 0)-(2, 4) overlaps ring 1 edge 0 (2, 1)-(2, 9) from (2, 1) to (2, 4)"]
+}
