@@ -10,6 +10,8 @@ import ./src/point
 import ./src/ring
 import ./src/sweep { Sweep }
 
+pub type Contact = fault.Contact
+
 pub type Point = point.Point
 pub type ExactPoint = exact_point.ExactPoint
 pub type Edge = edge.Edge
@@ -31,6 +33,6 @@ pub fn find_faults(rings: [List<Point>]) -> List<Fault> {
     }
   }
 
-  for junction in Sweep(edges) { faults.append(inspect.faults_at(junction)) }
+  for junction in Sweep(edges) { faults.append(inspect.faults_at(junction, rings)) }
   faults
 }

@@ -15,12 +15,27 @@ pub fn edges_of(ring: Size, points: [Point]) -> List<Edge> {
   claim every edge in result { edge.ring == ring and edge.is_part_of(points) }
 
   var edges = List<Edge>()
-  for index, from in points {
-    to = points[if index + 1 == points.size { 0 } else { index + 1 }]
-    if from != to { edges.push(Edge { ring, index, from, to }) }
+  for index in 0..points.size {
+    edge = edge_at(ring, points, index)
+    if edge.from != edge.to { edges.push(edge) }
   }
 
   edges
+}
+
+// Returns the next edge around the same ring that has any length.
+pub fn edge_after(edge: Edge, points: [Point]) -> Edge {
+  for step in 1..points.size {
+    next = edge_at(edge.ring, points, (edge.index + step) % points.size)
+    if next.from != next.to { return next }
+  }
+
+  panic("a ring that leaves a point comes back to it")
+}
+
+fn edge_at(ring: Size, points: [Point], index: Size) -> Edge {
+  next = if index + 1 == points.size { 0 } else { index + 1 }
+  Edge { ring, index, from: points[index], to: points[next] }
 }
 
 // Says whether the point is on the edge, which includes its ends.

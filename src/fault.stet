@@ -4,7 +4,12 @@ import ./exact_point { ExactPoint }
 import ./point { Point }
 
 // Where a fault names two edges, `first` is the one that comes earlier in the input.
-pub type Fault = too_few_corners(ShortRing) | crossing(Crossing) | overlap(Overlap)
+pub type Fault =
+  | too_few_corners(ShortRing)
+  | crossing(Crossing)
+  | corner_crossing(Contact)
+  | self_touch(Contact)
+  | overlap(Overlap)
 
 // A ring with fewer than three corners, once its repeated ones are dropped.
 pub data ShortRing { ring: Size, corners: List<Point> }
@@ -17,6 +22,12 @@ pub type Crossing {
 }
   claim cross_at(@first, @second, @at)
 
+// Two strands of outline that meet where at least one of them has a corner. In a corner_crossing
+// each goes on to the other's far side. In a self_touch they don't, but belong to the same ring.
+// The edges are the ones by which the strands leave the point.
+pub type Contact { pub readonly first: Edge, pub readonly second: Edge, pub readonly at: Point }
+  where first.has(at) and second.has(at)
+
 // Two edges that share the stretch between two points.
 pub type Overlap {
   pub readonly first: Edge,
@@ -28,6 +39,7 @@ pub type Overlap {
   claim @first.has(@from) and @first.has(@to) and @second.has(@from) and @second.has(@to)
 
 pub Crossing is Equal
+pub Contact is Equal
 pub Overlap is Equal
 
 pub Fault is Shown {
@@ -35,6 +47,9 @@ pub Fault is Shown {
     match self {
       :too_few_corners(short) => "ring {short.ring} has fewer than 3 corners: {short.corners}"
       :crossing(Crossing { first, second, at }) => "{first} crosses {second} at {at}"
+      :corner_crossing(Contact { first, second, at }) =>
+        "the outline crosses at the corner {at}, on {first} and {second}"
+      :self_touch(Contact { first, second, at }) => "{first} touches {second} at {at}"
       :overlap(Overlap { first, second, from, to }) =>
         "{first} overlaps {second} from {from} to {to}"
     }
@@ -46,6 +61,7 @@ pub fn Fault.at(self) -> ExactPoint? {
   match self {
     :too_few_corners(short) => ExactPoint.of(try short.corners.first())
     :crossing(crossing) => crossing.at
+    :corner_crossing(contact) | :self_touch(contact) => ExactPoint.of(contact.at)
     :overlap(overlap) => ExactPoint.of(overlap.from)
   }
 }
@@ -53,6 +69,11 @@ pub fn Fault.at(self) -> ExactPoint? {
 pub fn crossing_of(a: Edge, b: Edge) -> Fault? {
   (first, second) = in_input_order(a, b)
   :crossing(Crossing { first, second, at: try crossing_point(first, second) })
+}
+
+pub fn contact_of(a: Edge, b: Edge, at: Point) -> Contact {
+  (first, second) = in_input_order(a, b)
+  Contact { first, second, at }
 }
 
 pub fn overlap_of(a: Edge, b: Edge) -> Fault? {

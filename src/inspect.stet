@@ -1,14 +1,20 @@
 // Decides what's wrong at one junction, from the edges that meet there.
-import ./edge { Edge }
-import ./fault { Fault, crossing_of, overlap_of }
+import ./edge { Edge, edge_after, has_lower_slope }
+import ./fault { Fault, contact_of, crossing_of, overlap_of }
+import ./point { Point }
 import ./sweep { Junction }
 
-pub fn faults_at(junction: Junction) -> List<Fault> {
-  // Most junctions are a plain corner, with one edge on each side.
-  if junction.leftward.size == 1 and junction.rightward.size == 1 { return [] }
-
+// Returns the overlaps that begin at the junction, and at most one fault for the point itself.
+pub fn faults_at(junction: Junction, rings: [List<Point>]) -> List<Fault> {
   var faults = overlaps_from(junction)
-  if crossing_at(junction) is some(fault) { faults.push(fault) }
+
+  // Most junctions are one corner of one ring, with nothing else there to cross or touch.
+  if junction.leftward.size + junction.rightward.size == 2 { return faults }
+
+  if (crossing_at(junction) else bad_contact_at(junction, rings)) is some(fault) {
+    faults.push(fault)
+  }
+
   faults
 }
 
@@ -31,6 +37,61 @@ fn crossing_at(junction: Junction) -> Fault? {
   lowest = try junction.rightward.first_where(edge => not begins_at(junction, edge))
   highest = try junction.rightward.last_where(edge => not begins_at(junction, edge))
   crossing_of(lowest, highest)
+}
+
+// A strand is one pass of a ring through a junction. It has a spoke on the way in and one on the
+// way out, and is known by the edge that it leaves on.
+fn bad_contact_at(junction: Junction, rings: [List<Point>]) -> Fault? {
+  corner = try junction.at.to_point()
+  strands = strands_around(junction, corner, rings)
+  corner_crossing(strands, corner) else self_touch(strands, corner)
+}
+
+// Returns the strand of each spoke, counterclockwise. Strands that overlap another spoke are left
+// out, since they're on neither side of it, and the overlap is already a fault.
+fn strands_around(junction: Junction, corner: Point, rings: [List<Point>]) -> List<Edge> {
+  overlapping = overlapping_in(junction.rightward) + overlapping_in(junction.leftward)
+  left_out = Set.of(overlapping.map(spoke => strand_of(spoke, corner, rings)))
+  spokes = junction.rightward + junction.leftward.reversed()
+  spokes.map(spoke => strand_of(spoke, corner, rings)).filter(strand => not left_out.has(strand))
+}
+
+fn strand_of(spoke: Edge, corner: Point, rings: [List<Point>]) -> Edge {
+  if spoke.to == corner { edge_after(spoke, rings[spoke.ring]) } else { spoke }
+}
+
+fn overlapping_in(spokes: [Edge]) -> List<Edge> {
+  var overlapping = List<Edge>()
+  for i in 1..spokes.size {
+    (a, b) = (spokes[i - 1], spokes[i])
+    if not has_lower_slope(a, b) and not has_lower_slope(b, a) { overlapping.extend([a, b]) }
+  }
+
+  overlapping
+}
+
+// Going around a point, the spokes of strands that don't cross pair up like brackets.
+fn corner_crossing(strands: [Edge], corner: Point) -> Fault? {
+  var open = List<Edge>(), seen = Set<Edge>()
+  for strand in strands {
+    if seen.add(strand) {
+      open.push(strand)
+    } else if open.pop() is some(innermost) and innermost != strand {
+      return :corner_crossing(contact_of(strand, innermost, corner))
+    }
+  }
+
+  none
+}
+
+fn self_touch(strands: [Edge], corner: Point) -> Fault? {
+  var first_of_ring = Map<Int, Edge>()
+  for strand in strands {
+    first = first_of_ring.get_or_insert(strand.ring, strand)
+    if first != strand { return :self_touch(contact_of(first, strand, corner)) }
+  }
+
+  none
 }
 
 fn begins_at(junction: Junction, edge: Edge) -> Bool { junction.at.to_point() == edge.left() }

@@ -39,3 +39,25 @@ test "a spike, a flat ring and a shared wall are overlaps" {
   expect faults_in("0,0 2,0 2,4 | 2,1 2,9 5,5")
     == ["ring 0 edge 1 (2, 0)-(2, 4) overlaps ring 1 edge 0 (2, 1)-(2, 9) from (2, 1) to (2, 4)"]
 }
+
+test "a figure of eight that crosses at one of its corners is refused" {
+  expect faults_in("0,0 2,2 2,2 4,4 4,0 2,2 0,4") == [
+    "the outline crosses at the corner (2, 2), on ring 0 edge 2 (2, 2)-(4, 4) and ring 0 edge 5 (2, 2)-(0, 4)",
+  ]
+}
+
+test "a ring that leaves another through its own corners is refused" {
+  faults = polygons.find_faults(drawn("0,0 4,0 4,4 0,4 | 2,2 4,1 6,2 4,3"))
+  expect faults.all(fault => fault is :corner_crossing(_))
+  expect faults.filter_map(fault => fault.at()?.text()) == ["(4, 1)", "(4, 3)"]
+}
+
+test "a ring may not touch itself" {
+  expect faults_in("0,0 4,0 4,4 2,0 0,4")
+    == ["ring 0 edge 0 (0, 0)-(4, 0) touches ring 0 edge 3 (2, 0)-(0, 4) at (2, 0)"]
+}
+
+test "different rings may touch at points" {
+  other = each("4,4 6,4 4,6", "4,2 6,1 6,3", "0,0 2,1 1,2", "2,0 4,2 2,4 0,2")
+  expect faults_in("0,0 4,0 4,4 0,4 | {other}") == []
+}
