@@ -7,7 +7,7 @@ import ./src/exact_point
 import ./src/fault
 import ./src/inspect
 import ./src/point
-import ./src/ring
+import ./src/screen { screen_rings }
 import ./src/sweep { Sweep }
 
 pub type Contact = fault.Contact
@@ -18,21 +18,14 @@ pub type Edge = edge.Edge
 
 pub type Fault = fault.Fault
 pub type ShortRing = fault.ShortRing
+pub type DuplicateRing = fault.DuplicateRing
 pub type Crossing = fault.Crossing
 pub type Overlap = fault.Overlap
 
 // Returns the faults of whole rings, and then the rest from left to right.
 pub fn find_faults(rings: [List<Point>]) -> List<Fault> {
-  var faults = List<Fault>(), edges = List<Edge>()
-  for index, points in rings {
-    corners = ring.without_repeats(points)
-    if corners.size < 3 {
-      faults.push(:too_few_corners(ShortRing { ring: index, corners }))
-    } else {
-      edges.append(edge.edges_of(index, points))
-    }
-  }
-
-  for junction in Sweep(edges) { faults.append(inspect.faults_at(junction, rings)) }
+  screened = screen_rings(rings)
+  var faults = screened.faults
+  for junction in Sweep(screened.edges) { faults.append(inspect.faults_at(junction, rings)) }
   faults
 }

@@ -6,6 +6,7 @@ import ./point { Point }
 // Where a fault names two edges, `first` is the one that comes earlier in the input.
 pub type Fault =
   | too_few_corners(ShortRing)
+  | duplicate_ring(DuplicateRing)
   | crossing(Crossing)
   | corner_crossing(Contact)
   | self_touch(Contact)
@@ -13,6 +14,9 @@ pub type Fault =
 
 // A ring with fewer than three corners, once its repeated ones are dropped.
 pub data ShortRing { ring: Size, corners: List<Point> }
+
+// A ring that visits the same corners as an earlier one, perhaps backward or from another start.
+pub data DuplicateRing { ring: Size, original: Size, at: Point }
 
 // Two edges that pass through each other.
 pub type Crossing {
@@ -46,6 +50,7 @@ pub Fault is Shown {
   fn text(self) -> Text {
     match self {
       :too_few_corners(short) => "ring {short.ring} has fewer than 3 corners: {short.corners}"
+      :duplicate_ring(twin) => "ring {twin.ring} at {twin.at} repeats ring {twin.original}"
       :crossing(Crossing { first, second, at }) => "{first} crosses {second} at {at}"
       :corner_crossing(Contact { first, second, at }) =>
         "the outline crosses at the corner {at}, on {first} and {second}"
@@ -60,6 +65,7 @@ pub Fault is Shown {
 pub fn Fault.at(self) -> ExactPoint? {
   match self {
     :too_few_corners(short) => ExactPoint.of(try short.corners.first())
+    :duplicate_ring(twin) => ExactPoint.of(twin.at)
     :crossing(crossing) => crossing.at
     :corner_crossing(contact) | :self_touch(contact) => ExactPoint.of(contact.at)
     :overlap(overlap) => ExactPoint.of(overlap.from)

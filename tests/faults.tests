@@ -61,3 +61,8 @@ test "different rings may touch at points" {
   other = each("4,4 6,4 4,6", "4,2 6,1 6,3", "0,0 2,1 1,2", "2,0 4,2 2,4 0,2")
   expect faults_in("0,0 4,0 4,4 0,4 | {other}") == []
 }
+
+test "a ring that's given twice is one fault" {
+  expect faults_in("0,0 4,0 4,4 0,4 | 4,4 4,0 4,0 0,0 0,4 4,4")
+    == ["ring 1 at (4, 4) repeats ring 0"]
+}
