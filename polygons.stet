@@ -1,31 +1,70 @@
 // Checked polygons with holes, on integer coordinates.
+//
+// `assemble` takes rings in any order and direction. It returns polygons that report their area and
+// centroid and where a point lies, or fails with a list of located faults.
 
 pub module
 
 import ./src/edge
 import ./src/exact_point
 import ./src/fault
-import ./src/inspect
+import ./src/inspect { faults_at }
+import ./src/nesting { Nesting }
+import ./src/outline
 import ./src/point
-import ./src/screen { screen_rings }
+import ./src/ring
+import ./src/screen { Screened, screen_rings }
+import ./src/shape
 import ./src/sweep { Sweep }
-
-pub type Contact = fault.Contact
 
 pub type Point = point.Point
 pub type ExactPoint = exact_point.ExactPoint
-pub type Edge = edge.Edge
+pub type Location = outline.Location
+
+pub type Shape = shape.Shape
+pub type Polygon = shape.Polygon
+pub type HoleId = shape.HoleId
+pub type Ring = ring.Ring
 
 pub type Fault = fault.Fault
+pub type Edge = edge.Edge
 pub type ShortRing = fault.ShortRing
 pub type DuplicateRing = fault.DuplicateRing
 pub type Crossing = fault.Crossing
+pub type Contact = fault.Contact
 pub type Overlap = fault.Overlap
 
-// Returns the faults of whole rings, and then the rest from left to right.
-pub fn find_faults(rings: [List<Point>]) -> List<Fault> {
-  screened = screen_rings(rings)
-  var faults = screened.faults
-  for junction in Sweep(screened.edges) { faults.append(inspect.faults_at(junction, rings)) }
-  faults
+// Why rings were refused. The faults of whole rings come first, and then the rest from left to
+// right. `has_more` is true if `max_faults` cut the list short.
+pub data Invalid { faults: List<Fault>, has_more: Bool } where faults.size > 0
+
+pub Invalid is Shown {
+  fn text(self) -> Text {
+    count = @faults.size.with_noun("fault", "faults")
+    summary = if @has_more { "more than {count} (max_faults)" } else { count }
+    "the rings have {summary}, starting with: {@faults[0]}"
+  }
+}
+
+// Checks the rings, and sorts them into shells, holes and islands. A ring's last point joins its
+// first, whether or not that's repeated.
+//
+// A scribble of n points can cross itself about n² times. To bound the time and memory that such
+// input takes, pass `max_faults`.
+pub fn assemble(rings: [List<Point>], max_faults: Int? = none) -> Shape fails Invalid {
+  require (max_faults else 1) >= 1
+
+  Screened { faults: ring_faults, edges } = screen_rings(rings)
+  var faults = ring_faults, nesting = Nesting(rings.size)
+  for junction in Sweep(edges) {
+    faults.append(faults_at(junction, rings))
+    if max_faults is some(limit) and faults.size > limit { break }
+    if faults.is_empty() { nesting.visit(junction, rings) }
+  }
+
+  if faults.is_empty() { return nesting.into_shape() }
+
+  found = faults.size
+  if max_faults is some(limit) { faults.truncate(limit) }
+  fail Invalid { has_more: found > faults.size, faults }
 }

@@ -10,3 +10,9 @@ pub fn drawn(text: Str) -> List<List<Point>> {
 }
 
 fn coordinate(text: Str) -> i32 { i32(text.to_int() else panic("a drawing has a bad number")) }
+
+// Returns no faults if the rings are accepted.
+pub fn faults_of(rings: [List<Point>]) -> List<polygons.Fault> {
+  _ = polygons.assemble(rings) catch invalid { return invalid.faults }
+  []
+}

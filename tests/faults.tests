@@ -1,9 +1,7 @@
-import polygons
-import ./drawing { drawn }
+import polygons { Invalid }
+import ./drawing { drawn, faults_of }
 
-fn faults_in(text: Str) -> List<Text> {
-  polygons.find_faults(drawn(text)).map(fault => fault.text())
-}
+fn faults_in(text: Str) -> List<Text> { faults_of(drawn(text)).map(fault => fault.text()) }
 
 test "a bow tie's fault names its edges as the caller numbered them" {
   expect faults_in("0,0 0,0 3,3 3,0 3,0 0,3 0,0")
@@ -47,7 +45,7 @@ test "a figure of eight that crosses at one of its corners is refused" {
 }
 
 test "a ring that leaves another through its own corners is refused" {
-  faults = polygons.find_faults(drawn("0,0 4,0 4,4 0,4 | 2,2 4,1 6,2 4,3"))
+  faults = faults_of(drawn("0,0 4,0 4,4 0,4 | 2,2 4,1 6,2 4,3"))
   expect faults.all(fault => fault is :corner_crossing(_))
   expect faults.filter_map(fault => fault.at()?.text()) == ["(4, 1)", "(4, 3)"]
 }
@@ -65,4 +63,22 @@ test "different rings may touch at points" {
 test "a ring that's given twice is one fault" {
   expect faults_in("0,0 4,0 4,4 0,4 | 4,4 4,0 4,0 0,0 0,4 4,4")
     == ["ring 1 at (4, 4) repeats ring 0"]
+}
+
+test "max_faults cuts the list short, and says so" {
+  star = drawn("0,10 6,-8 -10,3 10,3 -6,-8 | 0,0 | 1,1")
+  limit = each(1, 2, 3, 6, 7, 8, Int.max_value())
+  expect polygons.assemble(star, limit) fails Invalid { .. }
+  _ = polygons.assemble(star, limit) catch invalid {
+    expect invalid.faults == faults_of(star).first_items(limit)
+    expect invalid.has_more == (limit < 7)
+  }
+}
+
+test "a refusal's message gives the first fault" {
+  faults = faults_of(drawn("1,1"))
+  first = "starting with: ring 0 has fewer than 3 corners: [(1, 1)]"
+  expect Invalid { faults, has_more: false }.text() == "the rings have 1 fault, {first}"
+  expect Invalid { faults, has_more: true }.text()
+    == "the rings have more than 1 fault (max_faults), {first}"
 }

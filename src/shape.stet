@@ -1,0 +1,84 @@
+// Polygons with holes, and the shape that several of them make up.
+import ./outline { Location, around, twice_area_of }
+import ./point { Point }
+import ./ring { Ring, normalized }
+
+// Stands for `shape.polygons[polygon].holes[hole]`.
+pub data HoleId { polygon: Size, hole: Size }
+
+// What's inside a shell, apart from the holes directly inside it. An island in one of those holes
+// is another Polygon.
+pub type Polygon {
+  pub readonly shell: Ring,
+  pub readonly holes: List<Ring>,
+  pub readonly island_in: HoleId?,
+}
+  claim around(@shell.corners, :shoelace) >= 0
+  claim every hole in @holes { around(hole.corners, :shoelace) <= 0 }
+
+// Polygons that meet only at points, if at all, in order of their shells' least corners.
+pub type Shape { pub readonly polygons: List<Polygon> }
+
+internal fn Shape.new() -> Shape { Shape { polygons: [] } }
+
+// Returns the new polygon's position.
+internal fn Shape.add_shell(edit self, source: Size, points: [Point], island_in: HoleId?) -> Size {
+  @polygons.push(Polygon { shell: normalized(source, points, :shell), holes: [], island_in })
+  @polygons.size - 1
+}
+
+internal fn Shape.add_hole(edit self, source: Size, points: [Point], polygon: Size) -> HoleId {
+  hole = @polygons[polygon].holes.size
+  @polygons[polygon].holes.push(normalized(source, points, :hole))
+  HoleId { polygon, hole }
+}
+
+// The area itself may end in a half, but twice the area is always whole.
+pub fn Polygon.twice_area(self) -> i128 {
+  claim result == @shoelace_total()
+
+  var total = @shell.twice_area
+  for hole in @holes { total -= hole.twice_area }
+  total
+}
+
+pub fn Shape.twice_area(self) -> i128 {
+  claim result == @polygons.sum(polygon => polygon.shoelace_total())
+
+  var total: i128 = 0
+  for polygon in @polygons { total += polygon.twice_area() }
+  total
+}
+
+pub spec fn Polygon.shoelace_total(self) -> Int {
+  twice_area_of(@shell.corners) - @holes.sum(hole => twice_area_of(hole.corners))
+}
+
+// These are rounded if the area is over 2^52.
+pub fn Polygon.area(self) -> F64 { F64(@twice_area()) / 2.0 }
+pub fn Shape.area(self) -> F64 { F64(@twice_area()) / 2.0 }
+
+// A point in a hole is outside, and one on a hole's edge is on the border.
+pub fn Polygon.locate(self, point: Point) -> Location {
+  in_shell = @shell.locate(point)
+  if in_shell is not :inside { return in_shell }
+
+  for hole in @holes {
+    match hole.locate(point) {
+      :inside => return :outside
+      :border => return :border
+      :outside => {}
+    }
+  }
+
+  :inside
+}
+
+pub fn Shape.locate(self, point: Point) -> Location {
+  for polygon in @polygons {
+    location = polygon.locate(point)
+    if location is not :outside { return location }
+  }
+
+  :outside
+}
