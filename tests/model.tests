@@ -1,0 +1,110 @@
+// A slow, plain account of what rings mean. It compares everything with everything, and uses
+// nothing of the package's but its types.
+import polygons { Location, Point }
+
+// A point with its coordinates doubled, so that the middle of two grid points is whole.
+data Spot { x: i128, y: i128 }
+data Side { a: Spot, b: Spot }
+
+fn spot(point: Point) -> Spot { Spot { x: 2 * i128(point.x), y: 2 * i128(point.y) } }
+
+fn sides(ring: [Point]) -> List<Side> {
+  all = List.filled_by(ring.size, i => Side {
+    a: spot(ring[i]),
+    b: spot(ring[(i + 1) % ring.size]),
+  })
+
+  all.filter(side => side.a != side.b)
+}
+
+fn Side.hand(self, p: Spot) -> i128 {
+  ((@a.x - p.x) * (@b.y - p.y) - (@a.y - p.y) * (@b.x - p.x)).sign()
+}
+
+fn Side.has(self, p: Spot) -> Bool {
+  @hand(p) == 0 and (@a.x - p.x) * (@b.x - p.x) + (@a.y - p.y) * (@b.y - p.y) <= 0
+}
+
+fn cross(s: Side, t: Side) -> Bool {
+  s.hand(t.a) * s.hand(t.b) < 0 and t.hand(s.a) * t.hand(s.b) < 0
+}
+
+// Counts the ends that are on both sides. That's 1 if they touch, and 2 if they overlap.
+fn shared_ends(s: Side, t: Side) -> Int {
+  var shared = List<Spot>()
+  for end in [s.a, s.b, t.a, t.b] {
+    if s.has(end) and t.has(end) { shared.push_unique(end) }
+  }
+
+  shared.size
+}
+
+// Counts the sides straight above the point.
+fn place(outline: [Side], p: Spot) -> Location {
+  if outline.any(side => side.has(p)) { return :border }
+
+  above = outline.count(side => {
+    (side.a.x < p.x <= side.b.x and side.hand(p) < 0)
+      or (side.b.x < p.x <= side.a.x and side.hand(p) > 0)
+  })
+
+  if above % 2 == 1 { :inside } else { :outside }
+}
+
+// Cuts an outline at the other's corners, and says where the middle of each piece lies in the
+// other.
+fn places_visited(outline: [Side], other: [Side]) -> List<Location> {
+  outline.flat_map(side => {
+    on_side = other.map(each => each.a).filter(corner => side.has(corner))
+    cuts = (on_side + [side.a, side.b]).sorted_by(cut => (cut.x, cut.y))
+    List.filled_by(cuts.size - 1, i => {
+      place(other, Spot { x: (cuts[i].x + cuts[i + 1].x) / 2, y: (cuts[i].y + cuts[i + 1].y) / 2 })
+    })
+  })
+}
+
+pub fn is_simple(ring: [Point]) -> Bool {
+  outline = sides(ring)
+  for i, side in outline {
+    for j, other in outline[..i] {
+      allowed = if j == i - 1 or (j == 0 and i == outline.size - 1) { 1 } else { 0 }
+      if cross(side, other) or shared_ends(side, other) > allowed { return false }
+    }
+  }
+
+  outline.size >= 3
+}
+
+// Two simple rings may touch, but neither may follow the other, or be both inside and outside it.
+pub fn are_compatible(a: [Point], b: [Point]) -> Bool {
+  (ours, theirs) = (sides(a), sides(b))
+  if ours.any(s => theirs.any(t => cross(s, t) or shared_ends(s, t) > 1)) { return false }
+
+  visited = places_visited(ours, theirs)
+  not (visited.has(:inside) and visited.has(:outside))
+}
+
+// Returns the positions of the rings that surround one of a sound set.
+pub fn rings_around(rings: [List<Point>], ring: Size) -> List<Int> {
+  positions = List.filled_by(rings.size, i => Int(i))
+  positions.filter(i => places_visited(sides(rings[ring]), sides(rings[i])).has(:inside))
+}
+
+pub fn locate(rings: [List<Point>], point: Point) -> Location {
+  place(rings.flat_map(ring => sides(ring)), spot(point))
+}
+
+// Adds up the trapezoids under the sides.
+pub fn twice_area(ring: [Point]) -> i128 {
+  var total: i128 = 0
+  for side in sides(ring) { total += (side.b.x - side.a.x) * (side.a.y + side.b.y) }
+  total.abs() / 4
+}
+
+pub fn segments_cross(a: Point, b: Point, c: Point, d: Point) -> Bool {
+  cross(Side { a: spot(a), b: spot(b) }, Side { a: spot(c), b: spot(d) })
+}
+
+pub fn segments_overlap(a: Point, b: Point, c: Point, d: Point) -> Bool {
+  shared_ends(Side { a: spot(a), b: spot(b) }, Side { a: spot(c), b: spot(d) }) > 1
+}

@@ -1,0 +1,73 @@
+// Random rings on grids so small that they often touch, overlap and cross at their corners.
+import polygons { Point }
+import random { Rng }
+import ./model
+
+// A stretched grid covers the whole range of coordinates. A nudged one also moves each point by up
+// to 1, which turns exact contacts into the narrowest of misses and crossings.
+pub type Scale = tiny | stretched | nudged
+pub data Grid { size: Int, scale: Scale }
+
+pub fn Grid.random(edit rng: Rng) -> Grid {
+  Grid { size: [3, 4, 6, 10, 16][rng.below(5)], scale: Scale.all[rng.below(3)] }
+}
+
+pub fn Grid.point(self, edit rng: Rng, x: Int, y: Int) -> Point {
+  Point(@coordinate(edit rng, x), @coordinate(edit rng, y))
+}
+
+fn Grid.coordinate(self, edit rng: Rng, line: Int) -> i32 {
+  stretched = Int(i32.min_value()) + line * (((1 << 32) - 2) / @size)
+  match @scale {
+    :tiny => i32(line - @size / 2)
+    :stretched => i32(stretched)
+    :nudged => i32(stretched + rng.below(2))
+  }
+}
+
+// Returns a square around the middle of the grid, which makes for deep nesting, or a few points
+// near each other.
+pub fn Grid.ring(self, edit rng: Rng) -> List<Point> {
+  if rng.chance(0.25) {
+    low = rng.below(@size / 2)
+    high = @size - low
+    square = [(low, low), (high, low), (high, high), (low, high)]
+    return square.map(((x, y)) => @point(edit rng, x, y))
+  }
+
+  span = 1 + rng.below(@size)
+  (left, bottom) = (rng.below(@size - span + 1), rng.below(@size - span + 1))
+  List.filled_by([3, 3, 3, 4, 5, 7][rng.below(6)], _ => {
+    (x, y) = (left + rng.below(span + 1), bottom + rng.below(span + 1))
+    @point(edit rng, x, y)
+  })
+}
+
+pub fn fits(scene: [List<Point>], ring: [Point]) -> Bool {
+  model.is_simple(ring) and scene.all(other => model.are_compatible(ring, other))
+}
+
+// Returns rings that the model finds no fault with.
+pub fn Grid.sound_scene(self, edit rng: Rng) -> List<List<Point>> {
+  var scene = List<List<Point>>()
+  for _ in 0..40 {
+    ring = @ring(edit rng)
+    if fits(scene, ring) { scene.push(ring) }
+  }
+
+  redrawn(edit rng, scene)
+}
+
+// Shuffles the rings, reverses some, starts each at any corner, and repeats some corners.
+pub fn redrawn(edit rng: Rng, rings: [List<Point>]) -> List<List<Point>> {
+  var scene = List<List<Point>>()
+  for ring in rings {
+    var points = ring.flat_map(point => List.filled(if rng.chance(0.2) { 2 } else { 1 }, point))
+    if rng.chance(0.5) { points.reverse() }
+    start = rng.below(points.size)
+    scene.push(points[start..] + points[..start])
+  }
+
+  rng.shuffle(edit scene)
+  scene
+}
