@@ -108,3 +108,11 @@ pub fn segments_cross(a: Point, b: Point, c: Point, d: Point) -> Bool {
 pub fn segments_overlap(a: Point, b: Point, c: Point, d: Point) -> Bool {
   shared_ends(Side { a: spot(a), b: spot(b) }, Side { a: spot(c), b: spot(d) }) > 1
 }
+
+// Says which side of the path from a through `corner` to b a point is on: 1 for left, -1 for right,
+// and 0 if it's in line with either leg.
+pub fn side_of_path(a: Point, corner: Point, b: Point, point: Point) -> i128 {
+  (first, second) = (Side { a: spot(a), b: spot(corner) }, Side { a: spot(corner), b: spot(b) })
+  hands = (first.hand(spot(point)), second.hand(spot(point)))
+  if first.hand(second.b) >= 0 { min(hands.0, hands.1) } else { max(hands.0, hands.1) }
+}

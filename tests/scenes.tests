@@ -71,3 +71,12 @@ pub fn redrawn(edit rng: Rng, rings: [List<Point>]) -> List<List<Point>> {
   rng.shuffle(edit scene)
   scene
 }
+
+// Returns a few rings that are likely to have several faults.
+pub fn messy_scene(seed: Int) -> List<List<Point>> {
+  var rng = random.new(seed)
+  grid = Grid.random(edit rng)
+  count = 1 + rng.below(5)
+  rings = List.filled_by(count, _ => grid.ring(edit rng))
+  redrawn(edit rng, rings)
+}
