@@ -1,4 +1,6 @@
 // Polygons with holes, and the shape that several of them make up.
+import ./centroid { Moments }
+import ./exact_point { ExactPoint }
 import ./outline { Location, around, twice_area_of }
 import ./point { Point }
 import ./ring { Ring, normalized }
@@ -57,6 +59,25 @@ pub spec fn Polygon.shoelace_total(self) -> Int {
 // These are rounded if the area is over 2^52.
 pub fn Polygon.area(self) -> F64 { F64(@twice_area()) / 2.0 }
 pub fn Shape.area(self) -> F64 { F64(@twice_area()) / 2.0 }
+
+// Returns the center of mass, which may be in a hole or outside the shell.
+pub fn Polygon.centroid(self) -> ExactPoint {
+  var moments = Moments()
+  @add_to(edit moments)
+  moments.centroid() else panic("a polygon without faults has some area")
+}
+
+// Returns none if there are no polygons.
+pub fn Shape.centroid(self) -> ExactPoint? {
+  var moments = Moments()
+  for polygon in @polygons { polygon.add_to(edit moments) }
+  moments.centroid()
+}
+
+fn Polygon.add_to(self, edit moments: Moments) {
+  moments.add_ring(@shell.corners)
+  for hole in @holes { moments.add_ring(hole.corners) }
+}
 
 // A point in a hole is outside, and one on a hole's edge is on the border.
 pub fn Polygon.locate(self, point: Point) -> Location {

@@ -101,6 +101,19 @@ pub fn twice_area(ring: [Point]) -> i128 {
   total.abs() / 4
 }
 
+// Returns six times the integrals of x and of y over the ring's inside, from the same trapezoids.
+pub fn moments(ring: [Point]) -> (i128, i128) {
+  var area: i128 = 0, x: i128 = 0, y: i128 = 0
+  for Side { a, b } in sides(ring) {
+    width = b.x - a.x
+    area += width * (a.y + b.y)
+    x += width * (a.x * (2 * a.y + b.y) + b.x * (a.y + 2 * b.y))
+    y += width * (a.y * a.y + a.y * b.y + b.y * b.y)
+  }
+
+  (area.sign() * x / 8, area.sign() * y / 8)
+}
+
 pub fn segments_cross(a: Point, b: Point, c: Point, d: Point) -> Bool {
   cross(Side { a: spot(a), b: spot(b) }, Side { a: spot(c), b: spot(d) })
 }

@@ -26,19 +26,28 @@ fn probes(edit rng: random.Rng, grid: Grid, scene: [List<Point>]) -> List<Point>
   scene.flat_map(ring => ring) + others
 }
 
-test "the area and each point's location agree with the model" (seed: Int) {
+test "the area, the centroid and each point's location agree with the model" (seed: Int) {
   var rng = random.new(seed)
   grid = Grid.random(edit rng)
   scene = grid.sound_scene(edit rng)
   shape = polygons.assemble(scene)
 
-  var expected: i128 = 0
+  var twice_area: i128 = 0, x: i128 = 0, y: i128 = 0
   for index, ring in scene {
     sign = if model.rings_around(scene, index).size % 2 == 0 { 1 } else { -1 }
-    expected += model.twice_area(ring) * sign
+    twice_area += model.twice_area(ring) * sign
+    x += model.moments(ring).0 * sign
+    y += model.moments(ring).1 * sign
   }
 
-  expect shape.twice_area() == expected
+  expect shape.twice_area() == twice_area
+  expect (shape.centroid() is none) == scene.is_empty()
+  if shape.centroid() is some(center) {
+    scale = 3 * twice_area / center.denominator
+    expect center.denominator * scale == 3 * twice_area
+    expect (center.x_numerator * scale, center.y_numerator * scale) == (x, y)
+  }
+
   expect shape.polygons.all(polygon => polygon.twice_area() > 0)
   for point in probes(edit rng, grid, scene) {
     expect shape.locate(point) == model.locate(scene, point)
@@ -81,7 +90,7 @@ test "the way that rings were drawn changes nothing" (seed: Int) {
   grid = Grid.random(edit rng)
   scene = grid.sound_scene(edit rng)
   (a, b) = (polygons.assemble(scene), polygons.assemble(redrawn(edit rng, scene)))
-  expect a.twice_area() == b.twice_area()
+  expect a.twice_area() == b.twice_area() and a.centroid() == b.centroid()
   expect rings_of(a).map(ring => ring.corners) == rings_of(b).map(ring => ring.corners)
   for point in probes(edit rng, grid, scene) { expect a.locate(point) == b.locate(point) }
 }

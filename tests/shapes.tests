@@ -52,5 +52,27 @@ test locate_by_lake {
 test "no rings make an empty shape" {
   shape = polygons.assemble([])
   expect shape.polygons.is_empty() and shape.twice_area() == 0
-  expect shape.locate(Point(0, 0)) == :outside
+  expect shape.locate(Point(0, 0)) == :outside and shape.centroid() is none
+}
+
+fn centroid_of(text: Str) -> Text? { shape_of(text).centroid()?.text() }
+
+test centroid_of {
+  "0,0 0,1 1,0"                           => "(1/3, 1/3)"
+  "0,0 -4,0 -4,-2 0,-2"                   => "(-2, -1)"
+  "0,0 4,0 4,4 0,4 | 1,1 2,1 2,3 1,3"     => "(29/14, 2)"
+  "0,0 2,0 2,2 0,2 | 10,0 12,0 12,2 10,2" => "(6, 1)"
+}
+
+test "a polygon's centroid leaves out the other polygons" {
+  centroids = shape_of(lake).polygons.map(polygon => polygon.centroid().text())
+  expect centroids == ["(5, 5)", "(5, 5)", "(21, 1)"]
+}
+
+test "the smallest hole in the largest square is measured exactly" {
+  (low, high) = (i32.min_value(), i32.max_value())
+  shape = shape_of("{low},{low} {low},{high} {high},{high} {high},{low} | 0,0 1,0 0,1")
+  expect shape.twice_area() == 36_893_488_130_239_234_049
+  expect shape.centroid()?.x_numerator == -55_340_232_195_358_851_076
+  expect shape.centroid()?.denominator == 110_680_464_390_717_702_147
 }
