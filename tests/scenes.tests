@@ -77,6 +77,7 @@ pub fn messy_scene(seed: Int) -> List<List<Point>> {
   var rng = random.new(seed)
   grid = Grid.random(edit rng)
   count = 1 + rng.below(5)
-  rings = List.filled_by(count, _ => grid.ring(edit rng))
+  var rings = List.filled_by(count, _ => grid.ring(edit rng))
+  if rng.chance(0.2) { rings.push(rings[0]) }
   redrawn(edit rng, rings)
 }
