@@ -1,4 +1,5 @@
 // One closed outline, with its repeated corners dropped and its direction settled.
+import ./bounds { Bounds, beyond_bounds_is_outside }
 import ./outline { Location, Measure, along, around, backward, location_in, twice_area_of }
 import ./point { Point, turn }
 
@@ -11,8 +12,10 @@ pub type Ring {
   // They start at the least one, which isn't repeated at the end.
   pub readonly corners: List<Point>,
   pub readonly twice_area: i128,  // Of all that the ring surrounds.
+  bounds: Bounds,
 }
   claim @twice_area == twice_area_of(@corners)
+  claim every corner in @corners { @bounds.has(corner) }
 
 // This isn't Ring.new, since the package's users could then make a Ring that nothing has checked.
 pub fn normalized(source: Size, points: [Point], role: Role) -> Ring {
@@ -31,12 +34,18 @@ pub fn normalized(source: Size, points: [Point], role: Role) -> Ring {
   area = twice_signed_area(distinct)
   is_backward = (area < 0) == (role is :shell)
   directed = if is_backward { reversed(distinct) } else { distinct }
-  Ring { source, corners: from_least_corner(directed), twice_area: area.abs() }
+  corners = from_least_corner(directed)
+  Ring { source, twice_area: area.abs(), bounds: Bounds.around(corners), corners }
 }
 
 // Says where a point lies in relation to this ring alone, whether it's a shell or a hole.
 pub fn Ring.locate(self, point: Point) -> Location {
   claim result == location_in(@corners, point)
+
+  if not @bounds.has(point) {
+    proof beyond_bounds_is_outside(@corners, @bounds, point)
+    return :outside
+  }
 
   var previous = @corners.last() else return :outside
   var is_on_border = false, is_inside = false
@@ -69,7 +78,7 @@ fn cuts_ray(point: Point, a: Point, b: Point) -> Bool {
 }
 
 // The result is positive if the corners run counterclockwise.
-pub fn twice_signed_area(corners: [Point]) -> i128 {
+fn twice_signed_area(corners: [Point]) -> i128 {
   claim result == around(corners, :shoelace)
 
   var previous = corners.last() else return 0

@@ -1,0 +1,55 @@
+// A box around a ring, which rules out most points without a look at its edges.
+import ./outline { along, location_in, term }
+import ./point { Point }
+
+pub data Bounds { low: Point, high: Point }
+
+pub fn Bounds.has(self, point: Point) -> Bool {
+  @low.x <= point.x <= @high.x and @low.y <= point.y <= @high.y
+}
+
+pub fn Bounds.around(points: [Point]) -> Bounds {
+  claim every point in points { result.has(point) }
+
+  var low = Point(i32.max_value(), i32.max_value()), high = Point(i32.min_value(), i32.min_value())
+  for point in points {
+    low = Point(min(low.x, point.x), min(low.y, point.y))
+    high = Point(max(high.x, point.x), max(high.y, point.y))
+  }
+
+  Bounds { low, high }
+}
+
+pub proof fn beyond_bounds_is_outside(corners: [Point], bounds: Bounds, point: Point) {
+  require not bounds.has(point), every corner in corners { bounds.has(corner) }
+  claim location_in(corners, point) is :outside
+
+  if corners.size > 0 {
+    path_in_bounds(corners, bounds, point)
+    edge_in_bounds(corners[corners.size - 1], corners[0], bounds, point)
+  }
+}
+
+// A ray from outside the box either misses it, or passes right through. So whether it cuts a path
+// an odd number of times depends only on the path's ends.
+spec fn parity(from: Point, to: Point, bounds: Bounds, point: Point) -> Int {
+  if point.x < bounds.low.x and (from.y <= point.y) != (to.y <= point.y) { 1 } else { 0 }
+}
+
+proof fn path_in_bounds(path: [Point], bounds: Bounds, point: Point) {
+  require path.size > 0, not bounds.has(point), every corner in path { bounds.has(corner) }
+  claim along(path, :contacts(point)) == 0
+  claim along(path, :ray_cuts(point)) >= 0
+  claim along(path, :ray_cuts(point)) % 2 == parity(path[0], path[path.size - 1], bounds, point)
+
+  if path.size > 1 {
+    path_in_bounds(path[..path.size - 1], bounds, point)
+    edge_in_bounds(path[path.size - 2], path[path.size - 1], bounds, point)
+  }
+}
+
+proof fn edge_in_bounds(a: Point, b: Point, bounds: Bounds, point: Point) {
+  require bounds.has(a), bounds.has(b), not bounds.has(point)
+  claim term(:contacts(point), a, b) == 0
+  claim term(:ray_cuts(point), a, b) == parity(a, b, bounds, point)
+}
