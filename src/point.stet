@@ -33,6 +33,10 @@ pub fn turn(a: Point, b: Point, c: Point) -> i128 {
 
 // Says whether the point is on the segment from a to b, which includes its ends.
 pub fn Point.is_on_segment(self, a: Point, b: Point) -> Bool {
+  // Seen from the point, the ends are in line, and not in the same direction.
+  spec alignment = (a.x - @x) * (b.x - @x) + (a.y - @y) * (b.y - @y)
+  claim result == (turn(a, b, self) == 0 and alignment <= 0)
+
   min(a.y, b.y) <= @y <= max(a.y, b.y)
     and min(a.x, b.x) <= @x <= max(a.x, b.x)
     and turn(a, b, self) == 0

@@ -14,8 +14,14 @@ pub type Ring {
   pub readonly twice_area: i128,  // Of all that the ring surrounds.
   bounds: Bounds,
 }
+  claim has_no_repeats(@corners)
   claim @twice_area == twice_area_of(@corners)
   claim every corner in @corners { @bounds.has(corner) }
+
+pub spec fn has_no_repeats(corners: [Point]) -> Bool {
+  (corners.size < 2 or corners[0] != corners[corners.size - 1])
+    and every i in 1..corners.size { corners[i - 1] != corners[i] }
+}
 
 // This isn't Ring.new, since the package's users could then make a Ring that nothing has checked.
 pub fn normalized(source: Size, points: [Point], role: Role) -> Ring {
@@ -97,8 +103,7 @@ fn twice_signed_area(corners: [Point]) -> i128 {
 // Drops each point that repeats the one before it, and a last point that repeats the first.
 pub fn without_repeats(points: [Point]) -> List<Point> {
   claim every measure: Measure { around(result, measure) == around(points, measure) }
-  claim every i in 1..result.size { result[i - 1] != result[i] }
-  claim result.size < 2 or result[0] != result[result.size - 1]
+  claim has_no_repeats(result)
 
   var kept = List<Point>()
   for index, point in points {
