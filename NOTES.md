@@ -13,3 +13,12 @@
 4. Twice the area is an exact whole number, however large the coordinates are.
 5. A point is on the border exactly when it's on one of my edges, and otherwise inside exactly when an odd number of my rings surround it.
 6. Every ring comes back once: as a counterclockwise shell, or as a clockwise hole of the shell directly around it.
+
+## Other rules
+- No rings at all make an empty shape, which has no centroid. An empty ring is a fault, and the only one with no location.
+- A corner in the middle of a straight side is kept.
+- Each ring starts at its least corner, by x and then y. Polygons and holes are in order of those corners, and from bottom to top if they share one, so only `source` depends on how the input was arranged.
+- Faults of whole rings come first, in input order, and those rings aren't checked further. The rest go from left to right.
+- Apart from overlaps, a point gets at most one fault: a crossing, or else a corner crossing, or else a self-touch. A strand that overlaps another at that point isn't checked for the last two. So mending one fault can uncover another at the same place.
+- Where several edges are stacked, each is named in an overlap, but not every pair is listed.
+- Every fault is listed unless the caller passes `max_faults`. A value below 1 is the caller's bug, and panics.

@@ -1,3 +1,74 @@
 # polygons
 
-A Stet package that checks loose rings of integer points, and sorts them into polygons with holes.
+A Stet package of checked polygons with holes, on integer coordinates. Give it rings in any order and direction. It drops repeated corners, works out which rings are shells, holes and islands, and returns polygons that report their area, their centroid and where a point lies. If the rings are unsound, it says what's wrong and where. Every decision is made in exact arithmetic, for any `i32` coordinates.
+
+## Using it
+Add the package to your project with `stet add DIR local/polygons`, where DIR is this folder.
+
+```stet
+import local/polygons { Point }
+
+fn main() {
+  pond: List<Point> = [Point(1, 1), Point(4, 1), Point(4, 1), Point(1, 4)]
+  field: List<Point> = [Point(0, 0), Point(0, 6), Point(6, 6), Point(6, 0)]
+
+  shape = polygons.assemble([pond, field], max_faults: 100) catch invalid {
+    for fault in invalid.faults { Console.print("{fault}") }
+    return
+  }
+
+  polygon = shape.polygons[0]
+  Console.print("{polygon.holes[0].corners}")  // [(1, 1), (1, 4), (4, 1)]
+  Console.print("{polygon.twice_area()}")  // 63
+  Console.print("{polygon.centroid()}")  // (22/7, 22/7)
+  Console.print("{polygon.locate(Point(2, 3)).name}")  // border
+}
+```
+
+demo/main.stet is a longer example. Build it with `stet build demo/main.stet -o tmp/demo`, and run tmp/demo.
+
+| Type | What it offers |
+|-|-|
+| `Shape` | `polygons`, and for all of them together `twice_area()`, `area()`, `centroid()` and `locate(point)` |
+| `Polygon` | `shell`, `holes`, `island_in` (the hole that it's in, if any), and the same four methods |
+| `Ring` | `corners`, `source` (its position in your input), `twice_area` and `locate(point)` |
+| `Location` | `inside`, `border` or `outside` |
+| `Point` | `Point(x, y)`, or `Point.of(x, y)`, which returns none for an Int that's out of range |
+| `ExactPoint` | A centroid or a crossing, as fractions. It has `x()` and `y()` as floats, and `rounded()` |
+
+With y pointing up, shells run counterclockwise and holes clockwise. Different rings may touch at single points.
+
+## Faults
+A fault prints as a sentence, and its `at()` is a place to mark on a drawing. It numbers rings and edges from 0, as they are in your lists.
+
+    ring 0 edge 0 (0, 0)-(5, 3) crosses ring 0 edge 2 (5, 0)-(0, 3) at (5/2, 3/2)
+
+| Fault | What's wrong |
+|-|-|
+| `crossing` | Two edges pass through each other. |
+| `corner_crossing` | An outline passes through itself or another, exactly at a corner. |
+| `overlap` | Two edges share a stretch, as in a spike, a flat ring or a shared wall. |
+| `self_touch` | A ring touches itself without crossing. |
+| `duplicate_ring` | A ring repeats an earlier one, perhaps backward or from another corner. |
+| `too_few_corners` | A ring has fewer than three corners. |
+
+## Speed
+`assemble` takes about (n + k) log n steps, for n corners and k pairs of edges that meet. A million corners took under half a second, and a million crossings a second and a half, in about 200 MB. A scribble can cross itself about n² times, so pass `max_faults` for input that you don't trust. `invalid.has_more` then says whether the list was cut short.
+
+`locate` has no index. It looks at each ring's bounding box, and at every edge of the rings whose boxes hold the point, which took about 6 ms for a million edges.
+
+## What's proved
+These hold for every call that returns.
+- A ring's `twice_area` is exactly what the shoelace formula gives for the points that it was made from, and its `locate` follows the even-odd rule for them. Reversing those points, or starting at another one, changes neither.
+- No ring that's returned has the same corner twice in a row. No shell runs clockwise, and no hole counterclockwise.
+- A polygon's `twice_area()` is its shell's less its holes', and a shape's is the sum of its polygons'.
+- The two edges of a `crossing` aren't parallel, and its point is strictly between the ends of both. The two edges of an `overlap` both contain its stretch, which has some length.
+
+## What's only tested or checked
+These are tested against a slow model, on random rings from crowded little grids and from the whole range of coordinates:
+- Unsound rings are always refused, sound ones never are, and no crossing is missed.
+- Each ring becomes the right shell, hole or island. So it's only tested that a whole shape's area and locations are right, and don't depend on how its rings were ordered or drawn.
+- Centroids are right.
+- A fault's edges are the ones at those positions in your input, and the four other kinds of fault are real.
+
+That a `corner_crossing` or a `self_touch` is on both of its edges is checked whenever one is made. Overflow is checked at run time too, and would take billions of corners.
