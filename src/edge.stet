@@ -136,9 +136,6 @@ proof fn part_of_a_step(x: Int, y: Int, run: Int, rise: Int, part: Int, total: I
   claim 0 < run * x + rise * y < (run * run + rise * rise) * scale
 
   whole = (run * run + rise * rise) * scale
-  prove whole > 0
-  prove (run * y - rise * x) * total == 0
-  prove (run * x + rise * y) * total == part * whole
   share_is_smaller(run * x + rise * y, whole, part, total)
 }
 

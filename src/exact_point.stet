@@ -99,6 +99,4 @@ fn gcd(a: i128, b: i128) -> i128 {
 proof fn canceling_keeps_ratio(a: Int, b: Int, common: Int) {
   require common > 0 and a % common == 0 and b % common == 0
   claim (a / common) * b == a * (b / common)
-
-  prove a == (a / common) * common and b == (b / common) * common
 }

@@ -51,10 +51,10 @@ pub proof fn around_restarted(points: [Point], start: Int, measure: Measure) {
   require 0 <= start < points.size
   claim around(points[start..] + points[..start], measure) == around(points, measure)
 
+  // Both lists are the same two paths, joined by the same two edges.
   if start > 0 {
     along_joined(points[start..], points[..start], measure)
     along_joined(points[..start], points[start..], measure)
-    prove points[..start] + points[start..] == points
   }
 }
 
@@ -74,8 +74,6 @@ proof fn along_joined(a: [Point], b: [Point], measure: Measure) {
   claim along(a + b, measure)
     == along(a, measure) + term(measure, a[a.size - 1], b[0]) + along(b, measure)
 
-  prove (a + b)[..a.size + b.size - 1] == a + b[..b.size - 1]
-
   if b.size > 1 { along_joined(a, b[..b.size - 1], measure) }
 }
 
@@ -86,6 +84,5 @@ proof fn along_reversed(points: [Point], reversed: [Point], measure: Measure) {
   if points.size > 1 {
     along_reversed(points[..points.size - 1], reversed[1..], measure)
     along_joined(reversed[..1], reversed[1..], measure)
-    prove reversed[..1] + reversed[1..] == reversed
   }
 }

@@ -58,7 +58,6 @@ pub fn Ring.locate(self, point: Point) -> Location {
   for index, corner in @corners {
     invariant previous == @corners[if index == 0 { @corners.size - 1 } else { index - 1 }]
     invariant so_far(@corners, index, :contacts(point)) >= 0
-    invariant so_far(@corners, index, :ray_cuts(point)) >= 0
     invariant is_on_border == (so_far(@corners, index, :contacts(point)) > 0)
     invariant is_inside == (so_far(@corners, index, :ray_cuts(point)) % 2 == 1)
 
