@@ -129,3 +129,74 @@ pub fn side_of_path(a: Point, corner: Point, b: Point, point: Point) -> i128 {
   hands = (first.hand(spot(point)), second.hand(spot(point)))
   if first.hand(second.b) >= 0 { min(hands.0, hands.1) } else { max(hands.0, hands.1) }
 }
+
+// Returns the points that differ from the one before them, going around the ring.
+pub fn corners_of(ring: [Point]) -> List<Point> {
+  var corners = copy ring
+  corners.dedup()
+  if corners.size > 1 and corners.first() == corners.last() { corners.pop() }
+  corners
+}
+
+// Says whether some way of walking one ring visits the other's corners, in order.
+pub fn is_same_ring(a: [Point], b: [Point]) -> Bool {
+  (ours, theirs) = (corners_of(a), corners_of(b))
+  for start in 0..ours.size {
+    walk = ours[start..] + ours[..start]
+    if walk == theirs or walk.reversed() == theirs { return true }
+  }
+
+  false
+}
+
+// One pass of a ring through a point, from the corner before it to the one after.
+data Strand { ring: Size, ends: [Point; 2], is_bent_here: Bool }
+
+fn strands_through(rings: [List<Point>], at: Point) -> List<Strand> {
+  var strands = List<Strand>()
+  for ring, corners in rings {
+    for i, corner in corners {
+      (previous, next) = (corners[(i - 1).floor_mod(corners.size)], corners[(i + 1) % corners.size])
+      if corner == at {
+        strands.push(Strand { ring, ends: [previous, next], is_bent_here: true })
+      } else if next != at and Side { a: spot(corner), b: spot(next) }.has(spot(at)) {
+        strands.push(Strand { ring, ends: [corner, next], is_bent_here: false })
+      }
+    }
+  }
+
+  strands
+}
+
+fn any_two(strands: [Strand], holds: fn(Strand, Strand) -> Bool) -> Bool {
+  for i, strand in strands {
+    if strands[..i].any(other => holds(strand, other)) { return true }
+  }
+
+  false
+}
+
+pub type PointFault = crossing | corner_crossing | self_touch
+
+// Returns the one fault, other than an overlap, that NOTES.md gives a point. The rings can't have
+// repeated corners.
+pub fn fault_at(rings: [List<Point>], at: Point) -> PointFault? {
+  strands = strands_through(rings, at)
+  straight = strands.filter(strand => not strand.is_bent_here)
+  if any_two(straight, (s, t) => segments_cross(s.ends[0], s.ends[1], t.ends[0], t.ends[1])) {
+    return :crossing
+  }
+
+  ends = strands.flat_map(strand => [strand.ends[0], strand.ends[1]])
+  clear = strands.filter(strand => strand.ends.all(end => {
+    ends.count(other => segments_overlap(at, end, at, other)) == 1
+  }))
+
+  if any_two(clear, (s, t) => pass_through_each_other(s, t, at)) { return :corner_crossing }
+  if any_two(clear, (s, t) => s.ring == t.ring) { :self_touch } else { none }
+}
+
+fn pass_through_each_other(s: Strand, t: Strand, at: Point) -> Bool {
+  side_of_path(s.ends[0], at, s.ends[1], t.ends[0])
+    != side_of_path(s.ends[0], at, s.ends[1], t.ends[1])
+}

@@ -81,3 +81,21 @@ pub fn messy_scene(seed: Int) -> List<List<Point>> {
   if rng.chance(0.2) { rings.push(rings[0]) }
   redrawn(edit rng, rings)
 }
+
+// Returns a few long rings on a grid of few points, so that many strands meet at most corners.
+pub fn tangled_scene(seed: Int) -> List<List<Point>> {
+  var rng = random.new(seed)
+  grid = Grid { size: 2 + rng.below(5), scale: if rng.chance(0.5) { :tiny } else { :stretched } }
+  count = 1 + rng.below(4)
+  var rings = List.filled_by(count, _ => List.filled_by(1 + rng.below(10), _ => {
+    (x, y) = (rng.below(grid.size + 1), rng.below(grid.size + 1))
+    grid.point(edit rng, x, y)
+  }))
+
+  while rng.chance(0.2) { rings.push(rings[rng.below(rings.size)]) }
+  redrawn(edit rng, rings)
+}
+
+pub fn faulty_scenes(seed: Int) -> List<List<List<Point>>> {
+  [messy_scene(seed), tangled_scene(seed)]
+}
