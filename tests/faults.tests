@@ -38,6 +38,13 @@ test "a spike, a flat ring and a shared wall are overlaps" {
     == ["ring 0 edge 1 (2, 0)-(2, 4) overlaps ring 1 edge 0 (2, 1)-(2, 9) from (2, 1) to (2, 4)"]
 }
 
+test "a stack of edges gives one overlap for each but the first, and not one for each pair" {
+  // Each triangle stands on the same stretch, and is inside the next.
+  stack = List.filled_by(20, i => "0,0 2,0 1,{i + 1}").join(" | ")
+  faults = faults_of(drawn(stack))
+  expect faults.size == 19 and faults.all(fault => fault is :overlap(_))
+}
+
 test "a figure of eight that crosses at one of its corners is refused" {
   expect faults_in("0,0 2,2 2,2 4,4 4,0 2,2 0,4") == [
     "the outline crosses at the corner (2, 2), on ring 0 edge 2 (2, 2)-(4, 4) and ring 0 edge 5 (2, 2)-(0, 4)",

@@ -1,6 +1,6 @@
 // A slow, plain account of what rings mean. It compares everything with everything, and uses
 // nothing of the package's but its types.
-import polygons { Location, Point }
+import polygons { ExactPoint, Location, Point }
 
 // A point with its coordinates doubled, so that the middle of two grid points is whole.
 data Spot { x: i128, y: i128 }
@@ -199,4 +199,15 @@ pub fn fault_at(rings: [List<Point>], at: Point) -> PointFault? {
 fn pass_through_each_other(s: Strand, t: Strand, at: Point) -> Bool {
   side_of_path(s.ends[0], at, s.ends[1], t.ends[0])
     != side_of_path(s.ends[0], at, s.ends[1], t.ends[1])
+}
+
+// `==` on two ExactPoints relies on this.
+pub fn is_in_lowest_terms(point: ExactPoint) -> Bool {
+  var common = point.denominator
+  for numerator in [point.x_numerator, point.y_numerator] {
+    var rest = numerator.abs()
+    while rest != 0 { (common, rest) = (rest, common % rest) }
+  }
+
+  common == 1
 }

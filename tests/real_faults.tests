@@ -3,7 +3,7 @@ import big { Integer }
 import polygons { Edge, ExactPoint, Fault, Point }
 import ./drawing { faults_of }
 import ./model
-import ./scenes { messy_scene }
+import ./scenes { faulty_scenes }
 
 fn edges_in(scene: [List<Point>]) -> List<Edge> {
   var edges = List<Edge>()
@@ -40,10 +40,9 @@ fn expect_from_input(edges: [Edge], first: Edge, second: Edge) {
   expect edges.find(first) is some(i) and edges.find(second) is some(j) and i < j
 }
 
-test "every fault is real" (seed: Int) {
-  scene = messy_scene(seed)
+pub fn expect_real_faults(scene: [List<Point>], faults: [Fault]) {
   edges = edges_in(scene)
-  for fault in faults_of(scene) {
+  for fault in faults {
     match fault {
       :too_few_corners(short) => {
         expect Set.of(scene[short.ring]).size < 3
@@ -58,6 +57,7 @@ test "every fault is real" (seed: Int) {
         expect_from_input(edges, first, second)
         expect model.segments_cross(first.from, first.to, second.from, second.to)
         expect is_in_line(first, at) and is_in_line(second, at) and fault.at() == at
+        expect model.is_in_lowest_terms(at)
       }
       :corner_crossing(contact) | :self_touch(contact) => {
         (first, second, at) = (contact.first, contact.second, contact.at)
@@ -73,13 +73,20 @@ test "every fault is real" (seed: Int) {
           expect before * after == -1
         }
       }
-      :overlap(polygons.Overlap { first, second, from, .. }) => {
+      :overlap(polygons.Overlap { first, second, from, to }) => {
         expect_from_input(edges, first, second)
         expect model.segments_overlap(first.from, first.to, second.from, second.to)
         expect fault.at() == ExactPoint.of(from)
+
+        // The shared stretch is between the middle two of the four ends.
+        expect [first.from, first.to, second.from, second.to].sorted()[1..3] == [from, to]
       }
     }
   }
+}
+
+test "every fault is real" (seed: Int) {
+  for scene in faulty_scenes(seed) { expect_real_faults(scene, faults_of(scene)) }
 }
 
 fn is_set_aside(ring: Size, faults: [Fault]) -> Bool {
@@ -87,9 +94,7 @@ fn is_set_aside(ring: Size, faults: [Fault]) -> Bool {
     or faults.any(fault => fault is :duplicate_ring(twin) and twin.ring == ring)
 }
 
-test "every crossing is marked once, and every overlapping edge is named" (seed: Int) {
-  scene = messy_scene(seed)
-  faults = faults_of(scene)
+pub fn expect_crossings_and_overlaps(scene: [List<Point>], faults: [Fault]) {
   edges = edges_in(scene).filter(edge => not is_set_aside(edge.ring, faults))
   for a in edges {
     for b in edges {
@@ -105,5 +110,16 @@ test "every crossing is marked once, and every overlapping edge is named" (seed:
         expect faults.any(fault => fault is :overlap(found) and [found.first, found.second].has(a))
       }
     }
+  }
+}
+
+test "every crossing is marked once, and every overlapping edge is named" (seed: Int) {
+  for scene in faulty_scenes(seed) { expect_crossings_and_overlaps(scene, faults_of(scene)) }
+}
+
+test "no fault is listed twice" (seed: Int) {
+  for scene in faulty_scenes(seed) {
+    texts = faults_of(scene).map(fault => fault.text())
+    expect Set.of(texts).size == texts.size
   }
 }
