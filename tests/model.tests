@@ -90,6 +90,16 @@ pub fn rings_around(rings: [List<Point>], ring: Size) -> List<Int> {
   positions.filter(i => places_visited(sides(rings[ring]), sides(rings[i])).has(:inside))
 }
 
+// Compares two rings of a sound set that each start at their least corner. If they share it, the
+// one that comes first has an edge there that's below both of the other's.
+pub fn begins_before(a: [Point], b: [Point]) -> Bool {
+  if a[0] != b[0] { return (a[0].x, a[0].y) < (b[0].x, b[0].y) }
+
+  [a[1], a[a.size - 1]].any(ours => [b[1], b[b.size - 1]].all(theirs => {
+    Side { a: spot(a[0]), b: spot(ours) }.hand(spot(theirs)) > 0
+  }))
+}
+
 pub fn locate(rings: [List<Point>], point: Point) -> Location {
   place(rings.flat_map(ring => sides(ring)), spot(point))
 }

@@ -1,9 +1,9 @@
 // The rules in NOTES.md, tried on random scenes.
-import polygons { Point, Ring, Shape }
+import polygons { ExactPoint, Point, Ring, Shape }
 import random
 import ./drawing { faults_of }
 import ./model
-import ./scenes { Grid, fits, redrawn }
+import ./scenes { Grid, fan_scene, fits, redrawn }
 
 test "rings are refused exactly when the model finds them unsound" (seed: Int) {
   var rng = random.new(seed), scene = List<List<Point>>()
@@ -26,63 +26,112 @@ fn probes(edit rng: random.Rng, grid: Grid, scene: [List<Point>]) -> List<Point>
   scene.flat_map(ring => ring) + others
 }
 
+// What the model gives for some rings, each of which is added or taken away.
+data Totals { twice_area: i128 = 0, x: i128 = 0, y: i128 = 0 }
+
+fn Totals.add(edit self, ring: [Point], sign: i128) {
+  (x, y) = model.moments(ring)
+  @twice_area += model.twice_area(ring) * sign
+  @x += x * sign
+  @y += y * sign
+}
+
+fn Totals.has_centroid(self, center: ExactPoint) -> Bool {
+  scale = 3 * @twice_area / center.denominator
+  model.is_in_lowest_terms(center)
+    and center.denominator * scale == 3 * @twice_area
+    and (center.x_numerator * scale, center.y_numerator * scale) == (@x, @y)
+}
+
 test "the area, the centroid and each point's location agree with the model" (seed: Int) {
   var rng = random.new(seed)
   grid = Grid.random(edit rng)
   scene = grid.sound_scene(edit rng)
   shape = polygons.assemble(scene)
 
-  var twice_area: i128 = 0, x: i128 = 0, y: i128 = 0
+  var totals = Totals {}
   for index, ring in scene {
-    sign = if model.rings_around(scene, index).size % 2 == 0 { 1 } else { -1 }
-    twice_area += model.twice_area(ring) * sign
-    x += model.moments(ring).0 * sign
-    y += model.moments(ring).1 * sign
+    totals.add(ring, if model.rings_around(scene, index).size % 2 == 0 { 1 } else { -1 })
   }
 
-  expect shape.twice_area() == twice_area
+  expect shape.twice_area() == totals.twice_area
   expect (shape.centroid() is none) == scene.is_empty()
-  if shape.centroid() is some(center) {
-    scale = 3 * twice_area / center.denominator
-    expect center.denominator * scale == 3 * twice_area
-    expect (center.x_numerator * scale, center.y_numerator * scale) == (x, y)
-  }
+  if shape.centroid() is some(center) { expect totals.has_centroid(center) }
 
-  expect shape.polygons.all(polygon => polygon.twice_area() > 0)
   for point in probes(edit rng, grid, scene) {
     expect shape.locate(point) == model.locate(scene, point)
   }
 }
 
-// Expects `outer` to be the innermost of the rings around `ring`.
-fn expect_directly_in(scene: [List<Point>], ring: Ring, outer: Ring) {
-  expected = model.rings_around(scene, outer.source) + [outer.source]
-  expect model.rings_around(scene, ring.source) == expected.sorted()
+test "each polygon's own area, centroid and locations agree with the model" (seed: Int) {
+  var rng = random.new(seed)
+  grid = Grid.random(edit rng)
+  scene = grid.sound_scene(edit rng)
+  points = probes(edit rng, grid, scene)
+  for polygon in polygons.assemble(scene).polygons {
+    rings = ([polygon.shell] + polygon.holes).map(ring => scene[ring.source])
+    var totals = Totals {}
+    for index, ring in rings {
+      totals.add(ring, if index == 0 { 1 } else { -1 })
+    }
+
+    expect polygon.twice_area() == totals.twice_area and totals.twice_area > 0
+    expect totals.has_centroid(polygon.centroid())
+    for point in points { expect polygon.locate(point) == model.locate(rings, point) }
+  }
 }
 
 fn rings_of(shape: Shape) -> List<Ring> {
   shape.polygons.flat_map(polygon => [polygon.shell] + polygon.holes)
 }
 
-test "every ring comes back once, in the ring directly around it" (seed: Int) {
-  var rng = random.new(seed)
-  scene = Grid.random(edit rng).sound_scene(edit rng)
-  shape = polygons.assemble(scene)
+pub fn expect_right_nesting(scene: [List<Point>], shape: Shape) {
   rings = rings_of(shape).sorted_by(ring => ring.source)
   expect rings.size == scene.size
   for index, ring in rings {
     expect ring.source == index
     expect ring.corners.sorted() == Set.of(scene[index]).keys().sorted()
+    expect model.is_same_ring(ring.corners, scene[index])
   }
 
+  // A ring is directly in another if that's the only one that surrounds it and not the other.
+  around = List.filled_by(scene.size, ring => model.rings_around(scene, ring))
+  around_inside = List.filled_by(scene.size, ring => (around[ring] + [ring]).sorted())
   for polygon in shape.polygons {
-    for hole in polygon.holes { expect_directly_in(scene, hole, polygon.shell) }
+    shell = polygon.shell.source
+    for hole in polygon.holes { expect around[hole.source] == around_inside[shell] }
     if polygon.island_in is some(lake) {
-      expect_directly_in(scene, polygon.shell, shape.polygons[lake.polygon].holes[lake.hole])
+      expect around[shell] == around_inside[shape.polygons[lake.polygon].holes[lake.hole].source]
     } else {
-      expect model.rings_around(scene, polygon.shell.source) == []
+      expect around[shell] == []
     }
   }
+}
+
+test "every ring comes back once, in the ring directly around it" (seed: Int) {
+  var rng = random.new(seed)
+  scene = Grid.random(edit rng).sound_scene(edit rng)
+  expect_right_nesting(scene, polygons.assemble(scene))
+
+  fan = fan_scene(edit rng)
+  expect_right_nesting(fan, polygons.assemble(fan))
+}
+
+pub fn expect_rings_in_order(shape: Shape) {
+  for ring in rings_of(shape) { expect ring.corners.first() == ring.corners.min() }
+
+  shells = shape.polygons.map(polygon => polygon.shell)
+  for rings in [shells] + shape.polygons.map(polygon => polygon.holes) {
+    for i in 1..rings.size {
+      expect model.begins_before(rings[i - 1].corners, rings[i].corners)
+    }
+  }
+}
+
+test "polygons and holes are in order of their least corners, where they start" (seed: Int) {
+  var rng = random.new(seed)
+  expect_rings_in_order(polygons.assemble(Grid.random(edit rng).sound_scene(edit rng)))
+  expect_rings_in_order(polygons.assemble(fan_scene(edit rng)))
 }
 
 test "the way that rings were drawn changes nothing" (seed: Int) {
@@ -93,4 +142,12 @@ test "the way that rings were drawn changes nothing" (seed: Int) {
   expect a.twice_area() == b.twice_area() and a.centroid() == b.centroid()
   expect rings_of(a).map(ring => ring.corners) == rings_of(b).map(ring => ring.corners)
   for point in probes(edit rng, grid, scene) { expect a.locate(point) == b.locate(point) }
+}
+
+// Without this, a change to the scenes could leave ties in the order untried.
+test "fans often have several holes in one polygon, and islands" {
+  var rng = random.new(1)
+  shapes = List.filled_by(50, _ => polygons.assemble(fan_scene(edit rng)))
+  expect shapes.count(shape => shape.polygons.any(polygon => polygon.holes.size > 1)) >= 10
+  expect shapes.count(shape => shape.polygons.any(polygon => polygon.island_in is not none)) >= 10
 }

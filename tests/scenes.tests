@@ -58,6 +58,22 @@ pub fn Grid.sound_scene(self, edit rng: Rng) -> List<List<Point>> {
   redrawn(edit rng, scene)
 }
 
+// Returns sound triangles, side by side and inside each other, that share their least corner.
+pub fn fan_scene(edit rng: Rng) -> List<List<Point>> {
+  var scene = List<List<Point>>()
+  for tried in 0..20 {
+    // Each is shorter than those before it, so that it fits inside any that are wider.
+    reach = 20 - tried
+    low = rng.between(-40, 40)
+    high = low + 1 + rng.below(2 * reach)
+    ring =
+      [(0, 0), (reach, reach * low), (reach, reach * high)].map(((x, y)) => Point(i32(x), i32(y)))
+    if fits(scene, ring) { scene.push(ring) }
+  }
+
+  redrawn(edit rng, scene)
+}
+
 // Shuffles the rings, reverses some, starts each at any corner, and repeats some corners.
 pub fn redrawn(edit rng: Rng, rings: [List<Point>]) -> List<List<Point>> {
   var scene = List<List<Point>>()
