@@ -35,3 +35,8 @@ test "the sweep stops at every junction of a crowded scribble" (points: List<(Sm
 test "the sweep stops at every junction of a scribble of any size" (points: Scribble) {
   expect_every_junction(points)
 }
+
+test "the size of the sweep's blocks changes no junction" (points: List<(Small, Small)>) {
+  edges = edges_of(0, points.map(((x, y)) => Point(x, y)))
+  expect Sweep { ..Sweep(edges), active: CursorList(each(2, 3)) }.list() == Sweep(edges).list()
+}
