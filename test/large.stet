@@ -2,7 +2,7 @@
 // of them would take quadratic time if edges or rings were compared in pairs.
 //
 // The argument is roughly how many corners each input has.
-import polygons { Point, Shape }
+import polygons { Edge, HoleId, Invalid, Location, Point, Shape }
 import random
 
 fn at(x: Int, y: Int) -> Point { Point(i32(x), i32(y)) }
@@ -31,9 +31,33 @@ fn timed(name: Str, rings: [List<Point>], max_faults: Int? = none) -> Shape {
   shape
 }
 
-fn fault_count(name: Str, rings: [List<Point>], max_faults: Int? = none) -> Int {
-  _ = timed(name, rings, max_faults) catch invalid { return invalid.faults.size }
-  0
+fn refusal(name: Str, rings: [List<Point>], max_faults: Int? = none) -> Invalid {
+  _ = timed(name, rings, max_faults) catch invalid { return invalid }
+  panic("the {name} was accepted")
+}
+
+// Checks a hundred of the points, spread evenly.
+fn confirm_locations(shape: Shape, count: Int, location: Location, point: fn(Int) -> Point) {
+  for i in 0..100 {
+    confirm(shape.locate(point(i * (count - 1) / 99)) == location, "location")
+  }
+}
+
+fn is_from(rings: [List<Point>], edge: Edge) -> Bool {
+  ring = rings[edge.ring]
+  edge.from == ring[edge.index] and edge.to == ring[(edge.index + 1) % ring.size]
+}
+
+// Checks that the faults are crossings of the input's edges, from left to right, with none twice.
+fn confirm_crossings(rings: [List<Point>], invalid: Invalid) {
+  var pairs = Set<(Edge, Edge)>(), left = i32.min_value()
+  for fault in invalid.faults {
+    :crossing(crossing) = fault else panic("wrong kind of fault")
+    confirm(is_from(rings, crossing.first) and is_from(rings, crossing.second), "edges")
+    confirm(pairs.add((crossing.first, crossing.second)), "repeat of a crossing")
+    confirm(left <= crossing.at.rounded().x, "order of crossings")
+    left = crossing.at.rounded().x
+  }
 }
 
 // One ring with long slanted teeth, whose bounding boxes all overlap.
@@ -43,6 +67,12 @@ fn comb(teeth: Int) {
   for i in 0..teeth { ring.extend([at(2 * i, 0), at(2 * i + height, height)]) }
   shape = timed("comb", [ring])
   confirm(shape.twice_area() == teeth * (2 * height + 4), "area of the comb")
+  confirm(shape.polygons[0].shell.corners.size == ring.size, "count of the comb's corners")
+
+  // A tooth narrows from 2 to nothing, so points 1 from its left side leave it halfway up.
+  confirm_locations(shape, teeth, :inside, i => at(2 * i + 1, 0))
+  confirm_locations(shape, teeth, :inside, i => at(2 * i + 1 + height / 4, height / 4))
+  confirm_locations(shape, teeth, :outside, i => at(2 * i + 1 + 3 * height / 4, 3 * height / 4))
   time_queries(shape, i => at(2 * i, 0))
 }
 
@@ -53,20 +83,38 @@ fn nested_diamonds(count: Int) {
   confirm(shape.polygons.size == count.ceil_div(2), "count of nested polygons")
   confirm(shape.twice_area() == 2 * count * (count + 1), "area of the diamonds")
   confirm(shape.centroid()?.to_point() == at(0, 0), "centroid of the diamonds")
+  for index, polygon in shape.polygons {
+    source = count - 1 - 2 * index
+    lake: HoleId? = if index > 0 { HoleId { polygon: index - 1, hole: 0 } } else { none }
+    holes: List<Size> = if source > 0 { [source - 1] } else { [] }
+    confirm(polygon.shell.source == source and polygon.island_in == lake, "shell")
+    confirm(polygon.holes.map(hole => hole.source) == holes, "hole")
+  }
 }
 
 fn sieve(side: Int) {
-  holes = List.filled_by(side * side, i => square(3 * (i % side) + 1, 3 * (i / side) + 1, 2))
-  shape = timed("sieve", holes + [square(0, 0, 3 * side + 1)])
+  holes = List.filled_by(side * side, i => square(4 * (i % side) + 2, 4 * (i / side) + 2, 2))
+  shape = timed("sieve", holes + [square(0, 0, 4 * side + 2)])
   confirm(shape.polygons[0].holes.size == side * side, "count of holes")
-  time_queries(shape, i => at(3 * (i * 97 % side) + 1, 2))
+  for index, hole in shape.polygons[0].holes {
+    // They were given row by row, and come back column by column.
+    confirm(hole.source == index % side * side + index / side, "order of holes")
+  }
+
+  confirm_locations(shape, holes.size, :outside, i => at(holes[i][0].x + 1, holes[i][0].y + 1))
+  confirm_locations(shape, holes.size, :inside, i => at(holes[i][0].x - 1, holes[i][0].y + 1))
+  time_queries(shape, i => at(4 * (i * 97 % side) + 2, 3))
 }
 
 // Triangles that all touch at one point.
 fn fan(count: Int) {
   var rings = List<List<Point>>()
   for i in 0..count { rings.push([at(0, 0), at(1000, 2 * i), at(1000, 2 * i + 1)]) }
-  confirm(timed("fan", rings).twice_area() == 1000 * count, "area of the fan")
+  shape = timed("fan", rings)
+  confirm(shape.twice_area() == 1000 * count, "area of the fan")
+  for index, polygon in shape.polygons {
+    confirm(polygon.shell.source == index and polygon.shell.corners == rings[index], "blade")
+  }
 }
 
 // Two sets of thin triangles. Each crosses all those of the other set, in four places.
@@ -78,13 +126,17 @@ fn lattice(side: Int) {
     rings.push([at(9 * i, -far), at(9 * i + 2, far), at(9 * i + 7, far - 3)])
   }
 
-  confirm(fault_count("lattice", rings) == 4 * side * side, "count of crossings")
+  invalid = refusal("lattice", rings)
+  confirm(invalid.faults.size == 4 * side * side and not invalid.has_more, "count of crossings")
+  confirm_crossings(rings, invalid)
 }
 
 fn scribble(corners: Int) {
   var rng = random.new(1)
   ring = List.filled_by(corners, _ => at(rng.below(1 << 31), rng.below(1 << 31)))
-  confirm(fault_count("scribble", [ring], max_faults: 1000) == 1000, "count of faults")
+  invalid = refusal("scribble", [ring], max_faults: 1000)
+  confirm(invalid.faults.size == 1000 and invalid.has_more, "count of faults")
+  confirm_crossings([ring], invalid)
 }
 
 fn time_queries(shape: Shape, border_point: fn(Int) -> Point) {
