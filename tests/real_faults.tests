@@ -97,7 +97,11 @@ fn is_set_aside(ring: Size, faults: [Fault]) -> Bool {
 pub fn expect_crossings_and_overlaps(scene: [List<Point>], faults: [Fault]) {
   edges = edges_in(scene).filter(edge => not is_set_aside(edge.ring, faults))
   for a in edges {
+    (bottom, top) = (min(a.from.y, a.to.y), max(a.from.y, a.to.y))
     for b in edges {
+      // This only saves time on tall scenes.
+      if max(b.from.y, b.to.y) < bottom or min(b.from.y, b.to.y) > top { continue }
+
       if model.segments_cross(a.from, a.to, b.from, b.to) {
         marks = faults.count(fault => {
           fault is :crossing(found) and is_in_line(a, found.at) and is_in_line(b, found.at)
