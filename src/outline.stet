@@ -6,15 +6,17 @@ import ./point { Point, turn, wedge }
 
 pub type Location = inside | border | outside
 
-// What an edge can add to a total: its term of the shoelace formula, 1 if a point is on it, or 1 if
-// it cuts the ray that runs to the right from a point.
-pub type Measure = shoelace | contacts(Point) | ray_cuts(Point)
+// What an edge can add to a total: its term of the shoelace formula, 1 if a point is on it, 1 if it
+// cuts the ray that runs to the right from a point, or 1 if it joins two points in either
+// direction.
+pub type Measure = shoelace | contacts(Point) | ray_cuts(Point) | joins(Point, Point)
 
 pub spec fn term(measure: Measure, a: Point, b: Point) -> Int {
   match measure {
     :shoelace => wedge(a, b)
     :contacts(point) => if a != b and point.is_on_segment(a, b) { 1 } else { 0 }
     :ray_cuts(point) => if rises_past(point, a, b) or rises_past(point, b, a) { 1 } else { 0 }
+    :joins(p, q) => if a != b and ((a == p and b == q) or (a == q and b == p)) { 1 } else { 0 }
   }
 }
 
@@ -45,6 +47,25 @@ pub spec fn location_in(points: [Point], point: Point) -> Location {
 // What a total becomes when its edges are walked the other way.
 pub spec fn backward(measure: Measure, total: Int) -> Int {
   if measure is :shoelace { -total } else { total }
+}
+
+// Says whether two lists have the same edges, the same area and the same points inside them.
+pub spec fn is_same_outline(a: [Point], b: [Point]) -> Bool {
+  every measure: Measure { undirected(a, measure) == undirected(b, measure) }
+}
+
+pub spec fn undirected(points: [Point], measure: Measure) -> Int {
+  if measure is :shoelace { twice_area_of(points) } else { around(points, measure) }
+}
+
+pub proof fn same_outline_measures_alike(a: [Point], b: [Point], point: Point) {
+  require is_same_outline(a, b)
+  claim twice_area_of(a) == twice_area_of(b)
+  claim location_in(a, point) == location_in(b, point)
+
+  prove undirected(a, :shoelace) == undirected(b, :shoelace)
+  prove undirected(a, :contacts(point)) == undirected(b, :contacts(point))
+  prove undirected(a, :ray_cuts(point)) == undirected(b, :ray_cuts(point))
 }
 
 pub proof fn around_restarted(points: [Point], start: Int, measure: Measure) {

@@ -1,6 +1,8 @@
 // One closed outline, with its repeated corners dropped and its direction settled.
 import ./bounds { Bounds, beyond_bounds_is_outside }
-import ./outline { Location, Measure, along, around, backward, location_in, twice_area_of }
+import ./outline {
+  Location, Measure, along, around, backward, is_same_outline, location_in, twice_area_of,
+}
 import ./point { Point, turn }
 
 // With y pointing up, a shell runs counterclockwise and a hole clockwise, so that the filled side
@@ -17,6 +19,7 @@ pub type Ring {
   claim has_no_repeats(@corners)
   claim @twice_area == twice_area_of(@corners)
   claim every corner in @corners { @bounds.has(corner) }
+  claim every corner in @corners { @corners[0] <= corner }
 
 pub spec fn has_no_repeats(corners: [Point]) -> Bool {
   (corners.size < 2 or corners[0] != corners[corners.size - 1])
@@ -26,6 +29,7 @@ pub spec fn has_no_repeats(corners: [Point]) -> Bool {
 // This isn't Ring.new, since the package's users could then make a Ring that nothing has checked.
 pub fn normalized(source: Size, points: [Point], role: Role) -> Ring {
   claim result.source == source
+  claim is_same_outline(result.corners, points)
   claim result.twice_area == twice_area_of(points)
   claim every point: Point {
     location_in(result.corners, point) == location_in(points, point)
@@ -129,6 +133,7 @@ fn reversed(corners: [Point]) -> List<Point> {
 
 fn from_least_corner(corners: [Point]) -> List<Point> {
   claim every measure: Measure { around(result, measure) == around(corners, measure) }
+  claim every corner in result { result[0] <= corner }
 
   start = corners.find_min_by(corner => corner) else return []
   prove every measure: Measure {

@@ -1,7 +1,7 @@
 // Polygons with holes, and the shape that several of them make up.
 import ./centroid { Moments }
 import ./exact_point { ExactPoint }
-import ./outline { Location, around, twice_area_of }
+import ./outline { Location, around, location_in, twice_area_of }
 import ./point { Point }
 import ./ring { Ring, normalized }
 
@@ -81,6 +81,13 @@ fn Polygon.add_to(self, edit moments: Moments) {
 
 // A point in a hole is outside, and one on a hole's edge is on the border.
 pub fn Polygon.locate(self, point: Point) -> Location {
+  claim result == @location_of(point)
+
+  // Nothing that's in a hole, or beyond the shell, counts as inside.
+  claim (result is :inside)
+    == (location_in(@shell.corners, point) is :inside
+      and every hole in @holes { location_in(hole.corners, point) is :outside })
+
   in_shell = @shell.locate(point)
   if in_shell is not :inside { return in_shell }
 
@@ -96,10 +103,31 @@ pub fn Polygon.locate(self, point: Point) -> Location {
 }
 
 pub fn Shape.locate(self, point: Point) -> Location {
+  claim result == @location_of(point)
+  claim (result is :outside)
+    == every polygon in @polygons { polygon.location_of(point) is :outside }
+
   for polygon in @polygons {
     location = polygon.locate(point)
     if location is not :outside { return location }
   }
 
   :outside
+}
+
+// The first hole that a point is in or on decides, and likewise the first polygon. In a sound shape
+// any others agree with it.
+pub spec fn Polygon.location_of(self, point: Point) -> Location {
+  in_shell = location_in(@shell.corners, point)
+  if in_shell is not :inside { return in_shell }
+
+  index =
+    @holes.find_where(hole => location_in(hole.corners, point) is not :outside) else return :inside
+  if location_in(@holes[index].corners, point) is :border { :border } else { :outside }
+}
+
+pub spec fn Shape.location_of(self, point: Point) -> Location {
+  index =
+    @polygons.find_where(polygon => polygon.location_of(point) is not :outside) else return :outside
+  @polygons[index].location_of(point)
 }
