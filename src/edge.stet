@@ -12,10 +12,17 @@ pub Edge is Shown {
 
 // Returns the ring's edges in order, without those of no length that repeated corners make.
 pub fn edges_of(ring: Size, points: [Point]) -> List<Edge> {
-  claim every edge in result { edge.ring == ring and edge.is_part_of(points) }
+  claim every edge: Edge {
+    result.count_of(edge) == if edge.ring == ring and edge.is_part_of(points) { 1 } else { 0 }
+  }
 
   var edges = List<Edge>()
   for index in 0..points.size {
+    invariant every edge: Edge {
+      edges.count_of(edge)
+        == if edge.ring == ring and edge.is_part_of(points) and edge.index < index { 1 } else { 0 }
+    }
+
     edge = edge_at(ring, points, index)
     if edge.from != edge.to { edges.push(edge) }
   }
@@ -25,6 +32,8 @@ pub fn edges_of(ring: Size, points: [Point]) -> List<Edge> {
 
 // Returns the next edge around the same ring that has any length.
 pub fn edge_after(edge: Edge, points: [Point]) -> Edge {
+  claim result.ring == edge.ring and result.is_part_of(points)
+
   for step in 1..points.size {
     next = edge_at(edge.ring, points, (edge.index + step) % points.size)
     if next.from != next.to { return next }
@@ -59,7 +68,15 @@ pub fn has_lower_slope(a: Edge, b: Edge) -> Bool {
 }
 
 pub spec fn Edge.is_part_of(self, points: [Point]) -> Bool {
-  @index < points.size and @from == points[@index] and @to == points[(@index + 1) % points.size]
+  @index < points.size
+    and @from == points[@index]
+    and @to == points[(@index + 1) % points.size]
+    and @from != @to
+}
+
+// Says whether this is one of the caller's edges, with the right numbers.
+pub spec fn Edge.is_in(self, rings: [List<Point>]) -> Bool {
+  @ring < rings.size and @is_part_of(rings[@ring])
 }
 
 // Says whether the point is on the edge, and isn't one of its ends.

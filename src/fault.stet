@@ -1,6 +1,7 @@
 // What can be wrong with a set of rings, and where.
 import ./edge { Edge, cross_at, crossing_point }
 import ./exact_point { ExactPoint }
+import ./outline { is_same_outline }
 import ./point { Point }
 
 // Where a fault names two edges, `first` is the one that comes earlier in the input.
@@ -70,6 +71,39 @@ pub fn Fault.at(self) -> ExactPoint? {
     :corner_crossing(contact) | :self_touch(contact) => ExactPoint.of(contact.at)
     :overlap(overlap) => ExactPoint.of(overlap.from)
   }
+}
+
+// Returns the ring that's wrong as a whole, if the fault is of that kind.
+pub spec fn Fault.whole_ring(self) -> Size? {
+  match self {
+    :too_few_corners(short) => short.ring
+    :duplicate_ring(twin) => twin.ring
+    :crossing(_) | :corner_crossing(_) | :self_touch(_) | :overlap(_) => none
+  }
+}
+
+// Says whether a fault is about these rings. The claims on Crossing, Contact and Overlap say what
+// its edges do.
+pub spec fn Fault.is_in(self, rings: [List<Point>]) -> Bool {
+  match self {
+    :too_few_corners(short) => short.ring < rings.size
+      and short.corners.size < 3
+      and is_same_outline(short.corners, rings[short.ring])
+    :duplicate_ring(twin) => twin.original < twin.ring < rings.size
+      and is_same_outline(rings[twin.ring], rings[twin.original])
+      and rings[twin.ring].first() == twin.at
+    :crossing(Crossing { first, second, .. })
+      | :overlap(Overlap { first, second, .. })
+      | :corner_crossing(Contact { first, second, .. }) => are_two_edges_in(first, second, rings)
+    :self_touch(Contact { first, second, .. }) =>
+      are_two_edges_in(first, second, rings) and first.ring == second.ring
+  }
+}
+
+spec fn are_two_edges_in(first: Edge, second: Edge, rings: [List<Point>]) -> Bool {
+  first.is_in(rings)
+    and second.is_in(rings)
+    and (first.ring, first.index) < (second.ring, second.index)
 }
 
 pub fn crossing_of(a: Edge, b: Edge) -> Fault? {

@@ -107,6 +107,7 @@ fn twice_signed_area(corners: [Point]) -> i128 {
 pub fn without_repeats(points: [Point]) -> List<Point> {
   claim every measure: Measure { around(result, measure) == around(points, measure) }
   claim has_no_repeats(result)
+  claim result.first() == points.first()
 
   var kept = List<Point>()
   for index, point in points {
