@@ -18,10 +18,12 @@ pub type CursorList<T: Plain> {
 
 // The items on either side of the cursor. The claims don't depend on how they're split into blocks.
 pub spec fn CursorList.behind(self) -> [T] {
+  opaque
   joined(@blocks[..@block]) + @blocks[@block][..@offset]
 }
 
 pub spec fn CursorList.ahead(self) -> [T] {
+  opaque
   @blocks[@block][@offset..] + joined(@blocks[@block + 1..])
 }
 

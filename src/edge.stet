@@ -79,6 +79,29 @@ pub spec fn Edge.is_in(self, rings: [List<Point>]) -> Bool {
   @ring < rings.size and @is_part_of(rings[@ring])
 }
 
+// Says whether each edge ends where another begins, as the edges of whole rings do.
+pub spec fn are_closed(edges: [Edge]) -> Bool {
+  every edge in edges {
+    any next in edges { next.from == edge.to }
+  }
+}
+
+// A ring leaves each of its points, even if it first repeats it. `elsewhere` is any other point.
+pub proof fn ring_leaves(ring: Size, points: [Point], index: Size, elsewhere: Size) {
+  require index < points.size, elsewhere < points.size, points[index] != points[elsewhere]
+  decreases if index <= elsewhere { elsewhere - index } else { elsewhere + points.size - index }
+  claim any edge: Edge {
+    edge.ring == ring and edge.is_part_of(points) and edge.from == points[index]
+  }
+
+  next = (index + 1) % points.size
+  if points[next] == points[index] {
+    ring_leaves(ring, points, next, elsewhere)
+  } else {
+    prove Edge { ring, index, from: points[index], to: points[next] }.is_part_of(points)
+  }
+}
+
 // Says whether the point is on the edge, and isn't one of its ends.
 pub spec fn Edge.passes_through(self, point: ExactPoint) -> Bool {
   (run, rise) = (@to.x - @from.x, @to.y - @from.y)

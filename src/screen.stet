@@ -1,5 +1,5 @@
 // Sets aside the rings that are wrong as a whole, so that each gets one fault and not one per edge.
-import ./edge { Edge, edges_of }
+import ./edge { Edge, are_closed, edges_of, ring_leaves }
 import ./fault { DuplicateRing, Fault, ShortRing }
 import ./outline { Measure, around, is_same_outline }
 import ./point { Point }
@@ -16,6 +16,8 @@ pub fn screen_rings(rings: [List<Point>]) -> Screened {
     result.edges.count_of(edge)
       == if edge.is_in(rings) and not sets_aside(result.faults, edge.ring) { 1 } else { 0 }
   }
+
+  claim are_closed(result.edges)
 
   var faults = List<Fault>(), edges = List<Edge>(), originals = Map<List<Point>, Size>()
   for ring, points in rings {
@@ -46,6 +48,13 @@ pub fn screen_rings(rings: [List<Point>]) -> Screened {
     } else {
       faults.push(:duplicate_ring(DuplicateRing { ring, original, at: corners[0] }))
     }
+  }
+
+  prove every edge in edges {
+    any next in edges { next.from == edge.to }
+  } by {
+    prove edges.count_of(edge) > 0
+    ring_leaves(edge.ring, rings[edge.ring], (edge.index + 1) % rings[edge.ring].size, edge.index)
   }
 
   Screened { faults, edges }

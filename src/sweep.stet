@@ -4,7 +4,7 @@
 // The line takes points with the same x from bottom to top, as if it leaned very slightly. Vertical
 // edges then need no special handling.
 import ./cursor_list { CursorList }
-import ./edge { Edge, crossing_point, has_lower_slope }
+import ./edge { Edge, are_closed, crossing_point, has_lower_slope }
 import ./exact_point { ExactPoint, is_before, side_of }
 import ./point { Point, sort_key }
 
@@ -17,6 +17,10 @@ pub data Junction {
   below: Edge?,           // The nearest edge that passes under the point.
 }
 
+pub spec fn Junction.starts(self, edge: Edge) -> Bool {
+  @rightward.has(edge) and @at.to_point() == edge.left()
+}
+
 // Yields every junction, in order.
 pub type Sweep {
   corners: List<Point>,         // Those not reached yet, with the next one last.
@@ -24,13 +28,42 @@ pub type Sweep {
   crossings: Heap<ExactPoint>,  // Those found ahead of the line. Some may be there twice.
   active: CursorList<Edge>,     // The edges that the line cuts, from bottom to top.
 }
+  // So the line stops at the left end of every edge that's still waiting.
+  claim is_falling(@corners)
+  claim every i in 0..@waiting.size {
+    every j in 0..i { @waiting[i].left() <= @waiting[j].left() }
+  }
+  claim every edge in @waiting { @corners.has(edge.left()) }
 
-// The edges have to make up whole rings.
+spec fn is_falling(corners: [Point]) -> Bool {
+  every i in 0..corners.size {
+    every j in 0..i { corners[i] < corners[j] }
+  }
+}
+
+// Says whether the line has yet to reach an edge.
+pub spec fn Sweep.awaits(self, edge: Edge) -> Bool { @waiting.has(edge) }
+
+// How many copies of an edge are on the line or ahead of it.
+pub spec fn Sweep.copies_of(self, edge: Edge) -> Int {
+  @waiting.count_of(edge) + @active.items().count_of(edge)
+}
+
 pub fn Sweep.new(take edges: List<Edge>) -> Sweep {
+  proved require are_closed(edges)
+  claim every edge: Edge { result.copies_of(edge) == (old edges).count_of(edge) }
+  claim every edge in old edges { result.awaits(edge) }
+
   var corners = edges.map(edge => edge.from)
+  prove every edge in edges { corners.has(edge.from) }
   corners.sort_by_int(sort_key)
+  prove every edge in edges { corners.has(edge.from) }
   corners.dedup()
+  prove every edge in edges { corners.has(edge.from) }
   corners.reverse()
+  prove every edge in edges { corners.has(edge.from) }
+  prove every edge in edges { corners.has(edge.to) }
+  prove every edge in edges { corners.has(edge.left()) }
   edges.sort_by_int(edge => sort_key(edge.left()))
   edges.reverse()
   Sweep { corners, waiting: edges, crossings: Heap(), active: CursorList() }
@@ -38,52 +71,106 @@ pub fn Sweep.new(take edges: List<Edge>) -> Sweep {
 
 pub Sweep is Iterator {
   fn next(edit self) -> Junction? {
-    at = try @next_stop()
+    // No edge is made up or repeated.
+    claim every edge: Edge { @copies_of(edge) <= (old self).copies_of(edge) }
+    claim if result is some(junction) {
+      every edge: Edge {
+        junction.leftward.count_of(edge) <= (old self).copies_of(edge)
+          and junction.rightward.count_of(edge) <= (old self).copies_of(edge)
+      }
+    }
+
+    // No edge is lost. Each one waits until the junction at its left end, and the sweep goes on
+    // until then.
+    claim every edge: Edge {
+      if (old self).awaits(edge) {
+        result is some(junction) and (@awaits(edge) or junction.starts(edge))
+      }
+    }
+
+    at = try next_stop(edit @corners, edit @crossings)
     corner = at.to_point()
     @active.seek(edge => side_of(at, edge.left(), edge.right()) > 0)
     below = @active.previous()
-
-    var leftward = List<Edge>()
-    while @active.remove_next_if(next => side_of(at, next.left(), next.right()) == 0)
-        is some(edge) {
-      leftward.push(edge)
-    }
+    leftward = remove_edges_through(edit @active, at)
 
     var rightward = leftward.filter(edge => corner != edge.right())
-    while @waiting.last() is some(edge) and corner == edge.left() {
-      rightward.push(edge)
-      _ = @waiting.pop()
-    }
-
+    move_edges_from(edit @waiting, corner, edit rightward)
     rightward.sort_with(has_lower_slope)
-    for edge in rightward { @active.insert(edge) }
+    insert_all(edit @active, rightward)
 
     above = @active.next()
-    @look_for_crossing(below, rightward.first() else above)
-    @look_for_crossing(rightward.last(), above)
+    look_for_crossing(edit @crossings, below, rightward.first() else above)
+    look_for_crossing(edit @crossings, rightward.last(), above)
     Junction { at, leftward, rightward, below }
   }
 }
 
 // Removes and returns the first corner or crossing that's still ahead.
-fn Sweep.next_stop(edit self) -> ExactPoint? {
-  var stop = ExactPoint.of(try @corners.last())
-  if @crossings.peek() is some(crossing) and is_before(crossing, stop) {
+fn next_stop(edit corners: List<Point>, edit crossings: Heap<ExactPoint>) -> ExactPoint? {
+  claim (result is none) == (old corners).is_empty()
+
+  // A corner is only removed by stopping at it.
+  claim corners == old corners
+    or (result is some(found)
+      and found.to_point() is some(corner)
+      and old corners == corners + [corner])
+
+  var stop = ExactPoint.of(try corners.last())
+  if crossings.peek() is some(crossing) and is_before(crossing, stop) {
     stop = crossing
   } else {
-    _ = @corners.pop()
+    _ = corners.pop()
   }
 
-  while @crossings.peek() == stop { @crossings.pop(is_before) }
+  while crossings.peek() == stop { crossings.pop(is_before) }
   stop
 }
 
-fn Sweep.look_for_crossing(edit self, below: Edge?, above: Edge?) {
+// Removes and returns the edges after the cursor that the point is on.
+fn remove_edges_through(edit active: CursorList<Edge>, at: ExactPoint) -> List<Edge> {
+  claim every edge: Edge {
+    active.items().count_of(edge) + result.count_of(edge) == (old active).items().count_of(edge)
+  }
+
+  var removed = List<Edge>()
+  while active.remove_next_if(next => side_of(at, next.left(), next.right()) == 0) is some(edge) {
+    removed.push(edge)
+  }
+
+  removed
+}
+
+// Moves the edges that begin at the corner, if it is one, from the end of `waiting`.
+fn move_edges_from(edit waiting: List<Edge>, corner: Point?, edit rightward: List<Edge>) {
+  claim waiting.is_prefix_of(old waiting)
+  claim if waiting.last() is some(next) { corner != next.left() }
+  claim every edge in (old waiting)[waiting.size..] { corner == edge.left() }
+  claim every edge: Edge {
+    waiting.count_of(edge) + rightward.count_of(edge)
+      == (old waiting).count_of(edge) + (old rightward).count_of(edge)
+  }
+
+  while waiting.last() is some(edge) and corner == edge.left() {
+    rightward.push(edge)
+    _ = waiting.pop()
+  }
+}
+
+fn insert_all(edit active: CursorList<Edge>, edges: [Edge]) {
+  claim every edge: Edge {
+    active.items().count_of(edge) == (old active).items().count_of(edge) + edges.count_of(edge)
+  }
+
+  for edge in edges { active.insert(edge) }
+}
+
+fn look_for_crossing(edit crossings: Heap<ExactPoint>, below: Edge?, above: Edge?) {
   lower = below else return
   upper = above else return
 
   // Neighbors that are moving apart can only have crossed behind the line.
   if has_lower_slope(upper, lower) and crossing_point(lower, upper) is some(point) {
-    @crossings.push(point, is_before)
+    crossings.push(point, is_before)
   }
 }
