@@ -7,7 +7,7 @@ pub module
 
 import ./src/edge
 import ./src/exact_point
-import ./src/fault
+import ./src/fault { has_rings_first }
 import ./src/inspect { faults_at }
 import ./src/nesting { Nesting }
 import ./src/outline
@@ -54,9 +54,30 @@ pub Invalid is Shown {
 pub fn assemble(rings: [List<Point>], max_faults: Int? = none) -> Shape fails Invalid {
   require (max_faults else 1) >= 1
 
+  // Every fault is about the caller's own rings and edges, as the caller numbered them.
+  claim if fails Invalid { faults: listed, .. } {
+    every fault in listed { fault.is_in(rings) }
+  }
+
+  claim if fails Invalid { faults: listed, .. } { has_rings_first(listed) }
+  claim if fails Invalid { faults: listed, has_more } {
+    if max_faults is some(limit) {
+      listed.size == limit or (listed.size < limit and not has_more)
+    } else {
+      not has_more
+    }
+  }
+
   Screened { faults: ring_faults, edges } = screen_rings(rings)
   var faults = ring_faults, nesting = Nesting(rings.size)
   for junction in Sweep(edges) {
+    invariant every edge: Edge {
+      _rest.copies_of(edge) <= if edge.is_in(rings) { 1 } else { 0 }
+    }
+
+    invariant every fault in faults { fault.is_in(rings) }
+    invariant has_rings_first(faults)
+
     faults.append(faults_at(junction, rings))
     if max_faults is some(limit) and faults.size > limit { break }
     if faults.is_empty() { nesting.visit(junction, rings) }

@@ -82,6 +82,15 @@ pub spec fn Fault.whole_ring(self) -> Size? {
   }
 }
 
+// Says whether the faults of whole rings come before any others, in input order.
+pub spec fn has_rings_first(faults: [Fault]) -> Bool {
+  every i in 1..faults.size {
+    if faults[i].whole_ring() is some(ring) {
+      faults[i - 1].whole_ring() is some(earlier) and earlier < ring
+    }
+  }
+}
+
 // Says whether a fault is about these rings. The claims on Crossing, Contact and Overlap say what
 // its edges do.
 pub spec fn Fault.is_in(self, rings: [List<Point>]) -> Bool {
@@ -98,6 +107,11 @@ pub spec fn Fault.is_in(self, rings: [List<Point>]) -> Bool {
     :self_touch(Contact { first, second, .. }) =>
       are_two_edges_in(first, second, rings) and first.ring == second.ring
   }
+}
+
+// Says whether this is a fault of the caller's edges, and not of a whole ring.
+pub spec fn Fault.is_between_edges_in(self, rings: [List<Point>]) -> Bool {
+  @whole_ring() is none and @is_in(rings)
 }
 
 spec fn are_two_edges_in(first: Edge, second: Edge, rings: [List<Point>]) -> Bool {

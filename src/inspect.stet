@@ -1,11 +1,14 @@
 // Decides what's wrong at one junction, from the edges that meet there.
 import ./edge { Edge, edge_after, has_lower_slope }
-import ./fault { Fault, contact_of, crossing_of, overlap_of }
+import ./fault { Contact, Crossing, Fault, Overlap, contact_of, crossing_of, overlap_of }
 import ./point { Point }
 import ./sweep { Junction }
 
 // Returns the overlaps that begin at the junction, and at most one fault for the point itself.
 pub fn faults_at(junction: Junction, rings: [List<Point>]) -> List<Fault> {
+  proved require junction.is_in(rings)
+  claim every fault in result { fault.is_between_edges_in(rings) }
+
   var faults = overlaps_from(junction)
 
   // Most junctions are one corner of one ring, with nothing else there to cross or touch.
@@ -21,9 +24,14 @@ pub fn faults_at(junction: Junction, rings: [List<Point>]) -> List<Fault> {
 // Returns the overlaps that begin at the junction. Each edge that begins there is paired only with
 // the one that it follows farthest, so that a stack of n edges gives n - 1 faults, and not n².
 fn overlaps_from(junction: Junction) -> List<Fault> {
+  proved require every edge in junction.rightward { junction.rightward.count_of(edge) == 1 }
+  claim every fault in result { names_two_of(fault, junction.rightward) }
+
   var farthest = junction.rightward.first() else return []
   var faults = List<Fault>()
-  for edge in junction.rightward[1..] {
+  for done, edge in junction.rightward[1..] {
+    invariant junction.rightward[..done + 1].has(farthest)
+
     overlap = overlap_of(farthest, edge)
     if overlap is some(fault) and begins_at(junction, edge) { faults.push(fault) }
     if overlap is none or edge.right() > farthest.right() { farthest = edge }
@@ -42,6 +50,9 @@ fn crossing_at(junction: Junction) -> Fault? {
 // A strand is one pass of a ring through a junction. It has a spoke on the way in and one on the
 // way out, and is known by the edge that it leaves on.
 fn bad_contact_at(junction: Junction, rings: [List<Point>]) -> Fault? {
+  proved require junction.is_in(rings)
+  claim if result is some(fault) { fault.is_between_edges_in(rings) }
+
   corner = try junction.at.to_point()
   strands = strands_around(junction, corner, rings)
   corner_crossing(strands, corner) else self_touch(strands, corner)
@@ -50,6 +61,9 @@ fn bad_contact_at(junction: Junction, rings: [List<Point>]) -> Fault? {
 // Returns the strand of each spoke, counterclockwise. Strands that overlap another spoke are left
 // out, since they're on neither side of it, and the overlap is already a fault.
 fn strands_around(junction: Junction, corner: Point, rings: [List<Point>]) -> List<Edge> {
+  proved require junction.is_in(rings)
+  claim every strand in result { strand.is_in(rings) }
+
   overlapping = overlapping_in(junction.rightward) + overlapping_in(junction.leftward)
   left_out = Set.of(overlapping.map(spoke => strand_of(spoke, corner, rings)))
   spokes = junction.rightward + junction.leftward.reversed()
@@ -72,6 +86,8 @@ fn overlapping_in(spokes: [Edge]) -> List<Edge> {
 
 // Going around a point, the spokes of strands that don't cross pair up like brackets.
 fn corner_crossing(strands: [Edge], corner: Point) -> Fault? {
+  claim if result is some(fault) { names_two_of(fault, strands) }
+
   var open = List<Edge>(), seen = Set<Edge>()
   for strand in strands {
     if seen.add(strand) {
@@ -85,8 +101,12 @@ fn corner_crossing(strands: [Edge], corner: Point) -> Fault? {
 }
 
 fn self_touch(strands: [Edge], corner: Point) -> Fault? {
+  claim if result is some(fault) { names_two_of(fault, strands) }
+
   var first_of_ring = Map<Int, Edge>()
   for strand in strands {
+    invariant every ring, earlier in first_of_ring { earlier.ring == ring and strands.has(earlier) }
+
     first = first_of_ring.get_or_insert(strand.ring, strand)
     if first != strand { return :self_touch(contact_of(first, strand, corner)) }
   }
@@ -95,3 +115,22 @@ fn self_touch(strands: [Edge], corner: Point) -> Fault? {
 }
 
 fn begins_at(junction: Junction, edge: Edge) -> Bool { junction.at.to_point() == edge.left() }
+
+// Says whether the fault names two different edges from the list, in input order.
+spec fn names_two_of(fault: Fault, edges: [Edge]) -> Bool {
+  match fault {
+    :too_few_corners(_) | :duplicate_ring(_) => false
+    :crossing(Crossing { first, second, .. })
+      | :overlap(Overlap { first, second, .. })
+      | :corner_crossing(Contact { first, second, .. }) => are_two_of(first, second, edges)
+    :self_touch(Contact { first, second, .. }) =>
+      are_two_of(first, second, edges) and first.ring == second.ring
+  }
+}
+
+spec fn are_two_of(first: Edge, second: Edge, edges: [Edge]) -> Bool {
+  edges.has(first)
+    and edges.has(second)
+    and first != second
+    and (first.ring, first.index) <= (second.ring, second.index)
+}

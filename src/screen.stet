@@ -1,6 +1,6 @@
 // Sets aside the rings that are wrong as a whole, so that each gets one fault and not one per edge.
 import ./edge { Edge, are_closed, edges_of, ring_leaves }
-import ./fault { DuplicateRing, Fault, ShortRing }
+import ./fault { DuplicateRing, Fault, ShortRing, has_rings_first }
 import ./outline { Measure, around, is_same_outline }
 import ./point { Point }
 import ./ring { without_repeats }
@@ -63,9 +63,7 @@ pub fn screen_rings(rings: [List<Point>]) -> Screened {
 // Says whether these are real faults of whole rings, in input order.
 pub spec fn are_ring_faults(faults: [Fault], rings: [List<Point>]) -> Bool {
   (every fault in faults { fault.is_in(rings) and fault.whole_ring() is not none })
-    and every i in 1..faults.size {
-      (faults[i - 1].whole_ring() else 0) < (faults[i].whole_ring() else 0)
-    }
+    and has_rings_first(faults)
 }
 
 pub spec fn sets_aside(faults: [Fault], ring: Int) -> Bool {

@@ -21,6 +21,12 @@ pub spec fn Junction.starts(self, edge: Edge) -> Bool {
   @rightward.has(edge) and @at.to_point() == edge.left()
 }
 
+// Says whether the edges are the caller's, and none leaves the point twice.
+pub spec fn Junction.is_in(self, rings: [List<Point>]) -> Bool {
+  (every edge in @leftward { edge.is_in(rings) })
+    and every edge in @rightward { edge.is_in(rings) and @rightward.count_of(edge) == 1 }
+}
+
 // Yields every junction, in order.
 pub type Sweep {
   corners: List<Point>,         // Those not reached yet, with the next one last.
