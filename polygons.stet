@@ -54,6 +54,8 @@ pub Invalid is Shown {
 pub fn assemble(rings: [List<Point>], max_faults: Int? = none) -> Shape fails Invalid {
   require (max_faults else 1) >= 1
 
+  claim if succeeds { result.is_made_of(rings) }
+
   // Every fault is about the caller's own rings and edges, as the caller numbered them.
   claim if fails Invalid { faults: listed, .. } {
     every fault in listed { fault.is_in(rings) }
@@ -77,6 +79,12 @@ pub fn assemble(rings: [List<Point>], max_faults: Int? = none) -> Shape fails In
 
     invariant every fault in faults { fault.is_in(rings) }
     invariant has_rings_first(faults)
+    invariant nesting.is_part_of(rings)
+    invariant every edge: Edge {
+      if faults.is_empty() and edge.is_in(rings) {
+        _rest.awaits(edge) or nesting.has_placed(edge.ring)
+      }
+    }
 
     faults.append(faults_at(junction, rings))
     if max_faults is some(limit) and faults.size > limit { break }

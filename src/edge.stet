@@ -79,6 +79,10 @@ pub spec fn Edge.is_in(self, rings: [List<Point>]) -> Bool {
   @ring < rings.size and @is_part_of(rings[@ring])
 }
 
+pub spec fn has_an_edge(ring: Int, points: [Point]) -> Bool {
+  any edge: Edge { edge.ring == ring and edge.is_part_of(points) }
+}
+
 // Says whether each edge ends where another begins, as the edges of whole rings do.
 pub spec fn are_closed(edges: [Edge]) -> Bool {
   every edge in edges {

@@ -13,6 +13,17 @@ type Region = exterior | polygon(Size) | hole(HoleId)
 data Placement { inner: Region, outer: Region, is_counterclockwise: Bool }
 
 pub type Nesting { placements: List<Placement?>, shape: Shape }
+  claim every ring in 0..@placements.size {
+    @shape.uses_of(ring) == if @has_placed(ring) { 1 } else { 0 }
+  }
+
+pub spec fn Nesting.has_placed(self, ring: Int) -> Bool {
+  0 <= ring < @placements.size and @placements[ring] is not none
+}
+
+pub spec fn Nesting.is_part_of(self, rings: [List<Point>]) -> Bool {
+  @placements.size == rings.size and @shape.is_part_of(rings)
+}
 
 pub fn Nesting.new(ring_count: Size) -> Nesting {
   Nesting { placements: List.filled(ring_count, none), shape: Shape() }
@@ -21,9 +32,15 @@ pub fn Nesting.new(ring_count: Size) -> Nesting {
 // Places the rings that begin at a junction. It has to be given every junction in order, up to the
 // first fault.
 pub fn Nesting.visit(edit self, junction: Junction, rings: [List<Point>]) {
+  claim if (old self).is_part_of(rings) { @is_part_of(rings) }
+  claim every edge in junction.rightward { @has_placed(edge.ring) }
+  claim every ring: Int {
+    if (old self).has_placed(ring) { @has_placed(ring) }
+  }
+
   var region: Region = if junction.below is some(edge) { @region_above(edge) } else { :exterior }
   for edge in junction.rightward {
-    if @placements[edge.ring] is none { @place(edge, rings[edge.ring], region) }
+    if @placements[edge.ring] is none { @place(edge, rings, region) }
     region = @region_above(edge)
   }
 }
@@ -32,11 +49,17 @@ pub fn Nesting.into_shape(take self) -> Shape { @shape }
 
 // `bottom` is the lower of the two edges at the ring's least corner, so the ring's inside is above
 // it.
-fn Nesting.place(edit self, bottom: Edge, points: [Point], outer: Region) {
+fn Nesting.place(edit self, bottom: Edge, rings: [List<Point>], outer: Region) {
+  proved require not @has_placed(bottom.ring)
+  claim if (old self).is_part_of(rings) { @is_part_of(rings) }
+  claim every ring: Int {
+    @has_placed(ring) == ((old self).has_placed(ring) or ring == bottom.ring)
+  }
+
   inner: Region = match outer {
-    :exterior => :polygon(@shape.add_shell(bottom.ring, points, none))
-    :hole(hole) => :polygon(@shape.add_shell(bottom.ring, points, hole))
-    :polygon(polygon) => :hole(@shape.add_hole(bottom.ring, points, polygon))
+    :exterior => :polygon(@shape.add_shell(bottom.ring, rings, none))
+    :hole(hole) => :polygon(@shape.add_shell(bottom.ring, rings, hole))
+    :polygon(polygon) => :hole(@shape.add_hole(bottom.ring, rings, polygon))
   }
 
   @placements[bottom.ring] = Placement { inner, outer, is_counterclockwise: bottom.is_rightward() }

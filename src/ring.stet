@@ -26,6 +26,11 @@ pub spec fn has_no_repeats(corners: [Point]) -> Bool {
     and every i in 1..corners.size { corners[i - 1] != corners[i] }
 }
 
+// Says whether this is the ring that the caller gave at its `source`.
+pub spec fn Ring.is_in(self, rings: [List<Point>]) -> Bool {
+  @source < rings.size and is_same_outline(@corners, rings[@source])
+}
+
 // This isn't Ring.new, since the package's users could then make a Ring that nothing has checked.
 pub fn normalized(source: Size, points: [Point], role: Role) -> Ring {
   claim result.source == source
@@ -108,6 +113,7 @@ pub fn without_repeats(points: [Point]) -> List<Point> {
   claim every measure: Measure { around(result, measure) == around(points, measure) }
   claim has_no_repeats(result)
   claim result.first() == points.first()
+  claim every corner in result { points.has(corner) }
 
   var kept = List<Point>()
   for index, point in points {

@@ -1,5 +1,5 @@
 // Sets aside the rings that are wrong as a whole, so that each gets one fault and not one per edge.
-import ./edge { Edge, are_closed, edges_of, ring_leaves }
+import ./edge { Edge, are_closed, edges_of, has_an_edge, ring_leaves }
 import ./fault { DuplicateRing, Fault, ShortRing, has_rings_first }
 import ./outline { Measure, around, is_same_outline }
 import ./point { Point }
@@ -18,10 +18,17 @@ pub fn screen_rings(rings: [List<Point>]) -> Screened {
   }
 
   claim are_closed(result.edges)
+  claim every ring in 0..rings.size {
+    sets_aside(result.faults, ring) or has_an_edge(ring, rings[ring])
+  }
 
   var faults = List<Fault>(), edges = List<Edge>(), originals = Map<List<Point>, Size>()
   for ring, points in rings {
     invariant are_ring_faults(faults, rings)
+    invariant every earlier in 0..ring {
+      sets_aside(faults, earlier) or has_an_edge(earlier, rings[earlier])
+    }
+
     invariant every fault in faults { fault.whole_ring() is some(earlier) and earlier < ring }
     invariant every key, earlier in originals {
       earlier < ring and is_same_outline(key, rings[earlier])
@@ -42,6 +49,7 @@ pub fn screen_rings(rings: [List<Point>]) -> Screened {
       continue
     }
 
+    proof ring_leaves(ring, points, points.find(corners[0]) else 0, points.find(corners[1]) else 0)
     original = originals.get_or_insert(canonical(corners), ring)
     if original == ring {
       edges.append(edges_of(ring, points))

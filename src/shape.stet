@@ -21,18 +21,53 @@ pub type Polygon {
 // Polygons that meet only at points, if at all, in order of their shells' least corners.
 pub type Shape { pub readonly polygons: List<Polygon> }
 
+// Says whether the shape has each of the caller's rings once, as a shell or a hole, and no others.
+pub spec fn Shape.is_made_of(self, rings: [List<Point>]) -> Bool {
+  @is_part_of(rings) and every source in 0..rings.size { @uses_of(source) == 1 }
+}
+
+pub spec fn Shape.is_part_of(self, rings: [List<Point>]) -> Bool {
+  every polygon in @polygons {
+    polygon.shell.is_in(rings) and every hole in polygon.holes { hole.is_in(rings) }
+  }
+}
+
+pub spec fn Shape.uses_of(self, source: Int) -> Int {
+  @polygons.sum(polygon => polygon.uses_of(source))
+}
+
+spec fn Polygon.uses_of(self, source: Int) -> Int {
+  (if @shell.source == source { 1 } else { 0 }) + @holes.count(hole => hole.source == source)
+}
+
 internal fn Shape.new() -> Shape { Shape { polygons: [] } }
 
 // Returns the new polygon's position.
-internal fn Shape.add_shell(edit self, source: Size, points: [Point], island_in: HoleId?) -> Size {
-  @polygons.push(Polygon { shell: normalized(source, points, :shell), holes: [], island_in })
+internal fn Shape.add_shell(
+  edit self,
+  source: Size,
+  rings: [List<Point>],
+  island_in: HoleId?,
+) -> Size {
+  claim @gained(source, rings, old self)
+
+  @polygons.push(Polygon { shell: normalized(source, rings[source], :shell), holes: [], island_in })
   @polygons.size - 1
 }
 
-internal fn Shape.add_hole(edit self, source: Size, points: [Point], polygon: Size) -> HoleId {
+internal fn Shape.add_hole(edit self, source: Size, rings: [List<Point>], polygon: Size) -> HoleId {
+  claim @gained(source, rings, old self)
+
   hole = @polygons[polygon].holes.size
-  @polygons[polygon].holes.push(normalized(source, points, :hole))
+  @polygons[polygon].holes.push(normalized(source, rings[source], :hole))
   HoleId { polygon, hole }
+}
+
+// Says whether the shape has one more of the caller's rings than it had before.
+spec fn Shape.gained(self, source: Int, rings: [List<Point>], before: Shape) -> Bool {
+  (not before.is_part_of(rings) or @is_part_of(rings)) and every other: Int {
+    @uses_of(other) == before.uses_of(other) + if other == source { 1 } else { 0 }
+  }
 }
 
 // The area itself may end in a half, but twice the area is always whole.
