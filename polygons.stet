@@ -56,6 +56,13 @@ pub fn assemble(rings: [List<Point>], max_faults: Int? = none) -> Shape fails In
 
   claim if succeeds { result.is_made_of(rings) }
 
+  // Nothing is accepted unless every edge was checked, at the junction where it begins.
+  claim every edge: Edge {
+    if succeeds and edge.is_in(rings) {
+      any faults_at(checked, _) returned problems { checked.starts(edge) and problems.is_empty() }
+    }
+  }
+
   // Every fault is about the caller's own rings and edges, as the caller numbered them.
   claim if fails Invalid { faults: listed, .. } {
     every fault in listed { fault.is_in(rings) }
@@ -83,6 +90,14 @@ pub fn assemble(rings: [List<Point>], max_faults: Int? = none) -> Shape fails In
     invariant every edge: Edge {
       if faults.is_empty() and edge.is_in(rings) {
         _rest.awaits(edge) or nesting.has_placed(edge.ring)
+      }
+    }
+
+    invariant every edge: Edge {
+      if faults.is_empty() and edge.is_in(rings) {
+        _rest.awaits(edge) or any faults_at(checked, _) returned problems {
+          checked.starts(edge) and problems.is_empty()
+        }
       }
     }
 
