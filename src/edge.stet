@@ -61,6 +61,11 @@ internal fn Edge.right(self) -> Point {
   if @is_rightward() { @to } else { @from }
 }
 
+pub proof fn is_between_ends(edge: Edge, point: Point) {
+  require edge.has(point)
+  claim edge.left() <= point <= edge.right()
+}
+
 // Says whether a has a lower slope than b. A vertical edge has the highest.
 pub fn has_lower_slope(a: Edge, b: Edge) -> Bool {
   (i128(a.right().y) - a.left().y) * (i128(b.right().x) - b.left().x)
@@ -127,6 +132,12 @@ pub spec fn cross_at(a: Edge, b: Edge, point: ExactPoint) -> Bool {
 // along each other, have none.
 pub fn crossing_point(a: Edge, b: Edge) -> ExactPoint? {
   claim if result is some(found) { cross_at(a, b, found) }
+  claim every anywhere: ExactPoint {
+    if cross_at(a, b, anywhere) { result is not none }
+  } by {
+    crossed_edge_straddles(a, b, anywhere)
+    crossed_edge_straddles(b, a, anywhere)
+  }
 
   if not (straddles(a, b) and straddles(b, a)) { return none }
 
@@ -153,6 +164,27 @@ fn straddles(edge: Edge, other: Edge) -> Bool {
   from_side = turn(other.from, other.to, edge.from)
   to_side = turn(other.from, other.to, edge.to)
   (from_side < 0 < to_side) or (to_side < 0 < from_side)
+}
+
+proof fn crossed_edge_straddles(edge: Edge, other: Edge, point: ExactPoint) {
+  require cross_at(edge, other, point)
+  claim straddles(edge, other)
+
+  // The point is `part / whole` of the way along the edge, and in line with the other.
+  (run, rise) = (edge.to.x - edge.from.x, edge.to.y - edge.from.y)
+  x = point.x_numerator - edge.from.x * point.denominator
+  y = point.y_numerator - edge.from.y * point.denominator
+  (part, whole) = (run * x + rise * y, (run * run + rise * rise) * point.denominator)
+  from_side = turn(other.from, other.to, edge.from)
+  to_side = turn(other.from, other.to, edge.to)
+  prove from_side != to_side
+  prove (whole - part) * from_side + part * to_side == 0
+  balanced_sides_are_opposite(from_side, to_side, whole - part, part)
+}
+
+proof fn balanced_sides_are_opposite(a: Int, b: Int, a_weight: Int, b_weight: Int) {
+  require a != b, a_weight > 0, b_weight > 0, a_weight * a + b_weight * b == 0
+  claim (a < 0 < b) or (b < 0 < a)
 }
 
 proof fn weighted_mean_is_on_edge(edge: Edge, point: ExactPoint, before: Int, after: Int) {

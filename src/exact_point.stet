@@ -49,6 +49,10 @@ pub fn ExactPoint.to_point(self) -> Point? {
 
 // The same order as Point's: from left to right, and then from bottom to top.
 pub fn is_before(a: ExactPoint, b: ExactPoint) -> Bool {
+  claim result
+    == ((a.x_numerator * b.denominator, a.y_numerator * b.denominator)
+      < (b.x_numerator * a.denominator, b.y_numerator * a.denominator))
+
   by_x = compare_scaled(a.x_numerator, b.x_numerator, a.denominator, b.denominator)
   if by_x != 0 { return by_x < 0 }
   compare_scaled(a.y_numerator, b.y_numerator, a.denominator, b.denominator) < 0
@@ -57,6 +61,12 @@ pub fn is_before(a: ExactPoint, b: ExactPoint) -> Bool {
 // Returns a positive number if the point is above a segment, a negative one if it's below, and 0 if
 // it's on it. The point has to be between `left` and `right` in the order of `is_before`.
 pub fn side_of(point: ExactPoint, left: Point, right: Point) -> i128 {
+  spec height = (right.x - left.x) * (point.y_numerator - point.denominator * left.y)
+    - (right.y - left.y) * (point.x_numerator - point.denominator * left.x)
+  claim if left.x < right.x {
+    (result > 0) == (height > 0) and (result < 0) == (height < 0)
+  }
+
   if point.to_point() is some(on_grid) { return turn(left, right, on_grid) }
   if left.x == right.x { return 0 }
 
@@ -67,6 +77,10 @@ pub fn side_of(point: ExactPoint, left: Point, right: Point) -> i128 {
 
 // Returns the sign of a - b * times / over. That product may not fit in an i128.
 fn compare_scaled(a: i128, b: i128, times: i128, over: i128) -> Int {
+  claim if over > 0 {
+    (result > 0) == (a * over > b * times) and (result < 0) == (a * over < b * times)
+  }
+
   if a > scaled(b, times, over, :floor) { return 1 }
   if a < scaled(b, times, over, :ceiling) { -1 } else { 0 }
 }

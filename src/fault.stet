@@ -40,8 +40,12 @@ pub type Overlap {
   pub readonly from: Point,
   pub readonly to: Point,
 }
-  claim @from != @to
+  claim @from < @to
   claim @first.has(@from) and @first.has(@to) and @second.has(@from) and @second.has(@to)
+  // The stretch is all that they share.
+  claim every point: Point {
+    if @first.has(point) and @second.has(point) { @from <= point <= @to }
+  }
 
 pub Crossing is Equal
 pub Contact is Equal
@@ -134,6 +138,13 @@ pub fn overlap_of(a: Edge, b: Edge) -> Fault? {
   from = if a.left() < b.left() { b.left() } else { a.left() }
   to = if a.right() < b.right() { a.right() } else { b.right() }
   if from == to or not (a.has(from) and a.has(to) and b.has(from) and b.has(to)) { return none }
+
+  prove every point: Point {
+    if a.has(point) and b.has(point) { from <= point <= to }
+  } by {
+    edge.is_between_ends(a, point)
+    edge.is_between_ends(b, point)
+  }
 
   (first, second) = in_input_order(a, b)
   :overlap(Overlap { first, second, from, to })
