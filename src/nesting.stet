@@ -4,7 +4,7 @@
 // earlier, so no ring has to be tested against any other.
 import ./edge { Edge }
 import ./point { Point }
-import ./shape { HoleId, Shape }
+import ./shape { HoleId, Shape, has_hole }
 import ./sweep { Junction }
 
 type Region = exterior | polygon(Size) | hole(HoleId)
@@ -16,6 +16,13 @@ pub type Nesting { placements: List<Placement?>, shape: Shape }
   claim every ring in 0..@placements.size {
     @shape.uses_of(ring) == if @has_placed(ring) { 1 } else { 0 }
   }
+  claim every placement in @placements {
+    if placement is some(sides) { sides.inner.is_in(@shape) and sides.outer.is_in(@shape) }
+  }
+
+spec fn Region.is_in(self, shape: Shape) -> Bool {
+  if self is :hole(id) { has_hole(shape.polygons, id) } else { true }
+}
 
 pub spec fn Nesting.has_placed(self, ring: Int) -> Bool {
   0 <= ring < @placements.size and @placements[ring] is not none
@@ -40,6 +47,8 @@ pub fn Nesting.visit(edit self, junction: Junction, rings: [List<Point>]) {
 
   var region: Region = if junction.below is some(edge) { @region_above(edge) } else { :exterior }
   for edge in junction.rightward {
+    invariant region.is_in(@shape)
+
     if @placements[edge.ring] is none { @place(edge, rings, region) }
     region = @region_above(edge)
   }
@@ -50,7 +59,7 @@ pub fn Nesting.into_shape(take self) -> Shape { @shape }
 // `bottom` is the lower of the two edges at the ring's least corner, so the ring's inside is above
 // it.
 fn Nesting.place(edit self, bottom: Edge, rings: [List<Point>], outer: Region) {
-  proved require not @has_placed(bottom.ring)
+  proved require not @has_placed(bottom.ring), outer.is_in(@shape)
   claim if (old self).is_part_of(rings) { @is_part_of(rings) }
   claim every ring: Int {
     @has_placed(ring) == ((old self).has_placed(ring) or ring == bottom.ring)
