@@ -86,6 +86,14 @@ pub proof fn around_reversed(points: [Point], reversed: [Point], measure: Measur
   along_reversed(points, reversed, measure)
 }
 
+pub proof fn around_repeated(points: [Point], at: Int, measure: Measure) {
+  require 0 <= at < points.size
+  claim around(points[..at + 1] + points[at..], measure) == around(points, measure)
+
+  along_joined(points[..at + 1], points[at..], measure)
+  if at > 0 { along_joined(points[..at], points[at..], measure) }
+}
+
 pub spec fn is_reverse(a: [Point], b: [Point]) -> Bool {
   a.size == b.size and every i in 0..a.size { b[i] == a[a.size - 1 - i] }
 }

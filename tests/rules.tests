@@ -142,6 +142,11 @@ test "the way that rings were drawn changes nothing" (seed: Int) {
   expect a.twice_area() == b.twice_area() and a.centroid() == b.centroid()
   expect rings_of(a).map(ring => ring.corners) == rings_of(b).map(ring => ring.corners)
   for point in probes(edit rng, grid, scene) { expect a.locate(point) == b.locate(point) }
+
+  // Since the same rings came back in the same order, they're nested alike, as proved.stet
+  // supposes.
+  expect a.polygons.map(polygon => (polygon.holes.size, polygon.island_in))
+    == b.polygons.map(polygon => (polygon.holes.size, polygon.island_in))
 }
 
 // Without this, a change to the scenes could leave ties in the order untried.
