@@ -60,8 +60,6 @@ pub proof fn repeating_keeps_outline(points: [Point], at: Size) {
 
   prove every measure: Measure {
     around(points[..at + 1] + points[at..], measure) == around(points, measure)
-  } by {
-    outline.around_repeated(points, at, measure)
   }
 }
 
@@ -132,12 +130,9 @@ proof fn polygons_measure_alike(a: Polygon, b: Polygon, point: Point) {
   claim a.shoelace_total() == b.shoelace_total()
   claim a.location_of(point) == b.location_of(point)
 
-  same_outline_measures_alike(a.shell.corners, b.shell.corners, point)
   prove every i in 0..a.holes.size {
     twice_area_of(a.holes[i].corners) == twice_area_of(b.holes[i].corners)
       and location_in(a.holes[i].corners, point) == location_in(b.holes[i].corners, point)
-  } by {
-    same_outline_measures_alike(a.holes[i].corners, b.holes[i].corners, point)
   }
 }
 

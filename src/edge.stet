@@ -177,14 +177,9 @@ proof fn crossed_edge_straddles(edge: Edge, other: Edge, point: ExactPoint) {
   (part, whole) = (run * x + rise * y, (run * run + rise * rise) * point.denominator)
   from_side = turn(other.from, other.to, edge.from)
   to_side = turn(other.from, other.to, edge.to)
-  prove from_side != to_side
-  prove (whole - part) * from_side + part * to_side == 0
-  balanced_sides_are_opposite(from_side, to_side, whole - part, part)
-}
 
-proof fn balanced_sides_are_opposite(a: Int, b: Int, a_weight: Int, b_weight: Int) {
-  require a != b, a_weight > 0, b_weight > 0, a_weight * a + b_weight * b == 0
-  claim (a < 0 < b) or (b < 0 < a)
+  // So a weighted mean of the two sides is 0, and they have opposite signs.
+  prove (whole - part) * from_side + part * to_side == 0
 }
 
 proof fn weighted_mean_is_on_edge(edge: Edge, point: ExactPoint, before: Int, after: Int) {

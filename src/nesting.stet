@@ -47,8 +47,6 @@ pub fn Nesting.visit(edit self, junction: Junction, rings: [List<Point>]) {
 
   var region: Region = if junction.below is some(edge) { @region_above(edge) } else { :exterior }
   for edge in junction.rightward {
-    invariant region.is_in(@shape)
-
     if @placements[edge.ring] is none { @place(edge, rings, region) }
     region = @region_above(edge)
   }

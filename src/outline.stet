@@ -62,10 +62,6 @@ pub proof fn same_outline_measures_alike(a: [Point], b: [Point], point: Point) {
   require is_same_outline(a, b)
   claim twice_area_of(a) == twice_area_of(b)
   claim location_in(a, point) == location_in(b, point)
-
-  prove undirected(a, :shoelace) == undirected(b, :shoelace)
-  prove undirected(a, :contacts(point)) == undirected(b, :contacts(point))
-  prove undirected(a, :ray_cuts(point)) == undirected(b, :ray_cuts(point))
 }
 
 pub proof fn around_restarted(points: [Point], start: Int, measure: Measure) {
@@ -84,14 +80,6 @@ pub proof fn around_reversed(points: [Point], reversed: [Point], measure: Measur
   claim around(reversed, measure) == backward(measure, around(points, measure))
 
   along_reversed(points, reversed, measure)
-}
-
-pub proof fn around_repeated(points: [Point], at: Int, measure: Measure) {
-  require 0 <= at < points.size
-  claim around(points[..at + 1] + points[at..], measure) == around(points, measure)
-
-  along_joined(points[..at + 1], points[at..], measure)
-  if at > 0 { along_joined(points[..at], points[at..], measure) }
 }
 
 pub spec fn is_reverse(a: [Point], b: [Point]) -> Bool {

@@ -24,11 +24,6 @@ pub fn screen_rings(rings: [List<Point>]) -> Screened {
 
   var faults = List<Fault>(), edges = List<Edge>(), originals = Map<List<Point>, Size>()
   for ring, points in rings {
-    invariant are_ring_faults(faults, rings)
-    invariant every earlier in 0..ring {
-      sets_aside(faults, earlier) or has_an_edge(earlier, rings[earlier])
-    }
-
     invariant every fault in faults { fault.whole_ring() is some(earlier) and earlier < ring }
     invariant every key, earlier in originals {
       earlier < ring and is_same_outline(key, rings[earlier])

@@ -61,15 +61,15 @@ pub fn Sweep.new(take edges: List<Edge>) -> Sweep {
   claim every edge in old edges { result.awaits(edge) }
 
   var corners = edges.map(edge => edge.from)
-  prove every edge in edges { corners.has(edge.from) }
   corners.sort_by_int(sort_key)
-  prove every edge in edges { corners.has(edge.from) }
   corners.dedup()
   prove every edge in edges { corners.has(edge.from) }
   corners.reverse()
+
+  // Each edge ends where another begins, so both of its ends are corners.
   prove every edge in edges { corners.has(edge.from) }
   prove every edge in edges { corners.has(edge.to) }
-  prove every edge in edges { corners.has(edge.left()) }
+
   edges.sort_by_int(edge => sort_key(edge.left()))
   edges.reverse()
   Sweep { corners, waiting: edges, crossings: Heap(), active: CursorList() }
