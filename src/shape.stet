@@ -73,7 +73,7 @@ internal fn Shape.add_hole(edit self, source: Size, rings: [List<Point>], polygo
   HoleId { polygon, hole }
 }
 
-// Says whether the shape has one more of the caller's rings than it had before, and kept its holes.
+// Says whether the shape has one more of the caller's rings than it had before.
 spec fn Shape.gained(self, source: Int, rings: [List<Point>], before: Shape) -> Bool {
   (not before.is_part_of(rings) or @is_part_of(rings)) and every other: Int {
     @uses_of(other) == before.uses_of(other) + if other == source { 1 } else { 0 }

@@ -86,8 +86,8 @@ pub Sweep is Iterator {
       }
     }
 
-    // No edge is lost. Each one waits until the junction at its left end, and the sweep goes on
-    // until then.
+    // No edge is skipped. Each one waits until the junction at its left end, and the sweep goes on
+    // until then. That it stays on the line until its right end is only tested.
     claim every edge: Edge {
       if (old self).awaits(edge) {
         result is some(junction) and (@awaits(edge) or junction.starts(edge))
