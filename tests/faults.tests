@@ -25,6 +25,11 @@ test "a ring needs three corners" {
   ]
 }
 
+test "only an empty ring's fault has no place" {
+  expect faults_of(drawn("| 1,1 | 3,2 0,0")).map(fault => fault.at()?.text() else "none")
+    == ["none", "(1, 1)", "(3, 2)"]
+}
+
 test "a spike, a flat ring and a shared wall are overlaps" {
   expect faults_in("0,0 6,0 4,0 4,4")
     == ["ring 0 edge 0 (0, 0)-(6, 0) overlaps ring 0 edge 1 (6, 0)-(4, 0) from (4, 0) to (6, 0)"]

@@ -112,12 +112,19 @@ pub fn expect_crossings_and_overlaps(scene: [List<Point>], faults: [Fault]) {
 
       if a != b and model.segments_overlap(a.from, a.to, b.from, b.to) {
         expect faults.any(fault => fault is :overlap(found) and [found.first, found.second].has(a))
+
+        // Not every pair is listed, but the stretch that they share is within one that is.
+        ends = [a.from, a.to, b.from, b.to].sorted()[1..3]
+        expect faults.any(fault => {
+          fault is :overlap(found)
+            and ends.all(end => found.first.has(end) and found.second.has(end))
+        })
       }
     }
   }
 }
 
-test "every crossing is marked once, and every overlapping edge is named" (seed: Int) {
+test "every crossing is marked once, and every overlapping edge and stretch is named" (seed: Int) {
   for scene in faulty_scenes(seed) { expect_crossings_and_overlaps(scene, faults_of(scene)) }
 }
 
