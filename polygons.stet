@@ -54,7 +54,7 @@ pub Invalid is Shown {
 pub fn assemble(rings: [List<Point>], max_faults: Int? = none) -> Shape fails Invalid {
   require (max_faults else 1) >= 1
 
-  claim if succeeds { result.is_made_of(rings) }
+  claim if succeeds { result.is_made_of(rings) and result.has_real_lakes() }
 
   // Nothing is accepted unless every edge was checked, at the junction where it begins.
   claim every edge: Edge {
@@ -86,7 +86,7 @@ pub fn assemble(rings: [List<Point>], max_faults: Int? = none) -> Shape fails In
 
     invariant every fault in faults { fault.is_in(rings) }
     invariant has_rings_first(faults)
-    invariant nesting.is_part_of(rings)
+    invariant nesting.is_valid(rings)
     invariant every edge: Edge {
       if faults.is_empty() and edge.is_in(rings) {
         _rest.awaits(edge) or nesting.has_placed(edge.ring)

@@ -96,14 +96,15 @@ pub spec fn are_closed(edges: [Edge]) -> Bool {
 }
 
 // A ring leaves each of its points, even if it first repeats it. `elsewhere` is any other point.
-pub proof fn ring_leaves(ring: Size, points: [Point], index: Size, elsewhere: Size) {
-  require index < points.size, elsewhere < points.size, points[index] != points[elsewhere]
+pub proof fn ring_leaves(ring: Size, points: [Point], index: Int, elsewhere: Int) {
+  require 0 <= index < points.size <= 1 << 48, 0 <= elsewhere < points.size
+  require points[index] != points[elsewhere]
   decreases if index <= elsewhere { elsewhere - index } else { elsewhere + points.size - index }
   claim any edge: Edge {
     edge.ring == ring and edge.is_part_of(points) and edge.from == points[index]
   }
 
-  next = (index + 1) % points.size
+  next = if index + 1 == points.size { 0 } else { index + 1 }
   if points[next] == points[index] {
     ring_leaves(ring, points, next, elsewhere)
   } else {

@@ -6,8 +6,9 @@ import ./sweep { Junction }
 
 // Returns the overlaps that begin at the junction, and at most one fault for the point itself.
 pub fn faults_at(junction: Junction, rings: [List<Point>]) -> List<Fault> {
-  proved require junction.is_in(rings)
-  claim every fault in result { fault.is_between_edges_in(rings) }
+  claim if junction.is_in(rings) {
+    every fault in result { fault.is_between_edges_in(rings) }
+  }
 
   var faults = overlaps_from(junction)
 
@@ -24,8 +25,9 @@ pub fn faults_at(junction: Junction, rings: [List<Point>]) -> List<Fault> {
 // Returns the overlaps that begin at the junction. Each edge that begins there is paired only with
 // the one that it follows farthest, so that a stack of n edges gives n - 1 faults, and not n².
 fn overlaps_from(junction: Junction) -> List<Fault> {
-  proved require every edge in junction.rightward { junction.rightward.count_of(edge) == 1 }
-  claim every fault in result { names_two_of(fault, junction.rightward) }
+  claim if every edge in junction.rightward { junction.rightward.count_of(edge) == 1 } {
+    every fault in result { names_two_of(fault, junction.rightward) }
+  }
 
   var farthest = junction.rightward.first() else return []
   var faults = List<Fault>()
@@ -50,8 +52,7 @@ fn crossing_at(junction: Junction) -> Fault? {
 // A strand is one pass of a ring through a junction. It has a spoke on the way in and one on the
 // way out, and is known by the edge that it leaves on.
 fn bad_contact_at(junction: Junction, rings: [List<Point>]) -> Fault? {
-  proved require junction.is_in(rings)
-  claim if result is some(fault) { fault.is_between_edges_in(rings) }
+  claim if junction.is_in(rings) and result is some(fault) { fault.is_between_edges_in(rings) }
 
   corner = try junction.at.to_point()
   strands = strands_around(junction, corner, rings)
@@ -61,8 +62,9 @@ fn bad_contact_at(junction: Junction, rings: [List<Point>]) -> Fault? {
 // Returns the strand of each spoke, counterclockwise. Strands that overlap another spoke are left
 // out, since they're on neither side of it, and the overlap is already a fault.
 fn strands_around(junction: Junction, corner: Point, rings: [List<Point>]) -> List<Edge> {
-  proved require junction.is_in(rings)
-  claim every strand in result { strand.is_in(rings) }
+  claim if junction.is_in(rings) {
+    every strand in result { strand.is_in(rings) }
+  }
 
   overlapping = overlapping_in(junction.rightward) + overlapping_in(junction.leftward)
   left_out = Set.of(overlapping.map(spoke => strand_of(spoke, corner, rings)))

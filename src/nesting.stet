@@ -4,7 +4,7 @@
 // earlier, so no ring has to be tested against any other.
 import ./edge { Edge }
 import ./point { Point }
-import ./shape { HoleId, Shape, has_hole }
+import ./shape { HoleId, Shape }
 import ./sweep { Junction }
 
 type Region = exterior | polygon(Size) | hole(HoleId)
@@ -13,23 +13,26 @@ type Region = exterior | polygon(Size) | hole(HoleId)
 data Placement { inner: Region, outer: Region, is_counterclockwise: Bool }
 
 pub type Nesting { placements: List<Placement?>, shape: Shape }
-  claim every ring in 0..@placements.size {
-    @shape.uses_of(ring) == if @has_placed(ring) { 1 } else { 0 }
-  }
-  claim every placement in @placements {
-    if placement is some(sides) { sides.inner.is_in(@shape) and sides.outer.is_in(@shape) }
-  }
 
 spec fn Region.is_in(self, shape: Shape) -> Bool {
-  if self is :hole(id) { has_hole(shape.polygons, id) } else { true }
+  if self is :hole(id) { shape.has_hole(id) } else { true }
 }
 
 pub spec fn Nesting.has_placed(self, ring: Int) -> Bool {
   0 <= ring < @placements.size and @placements[ring] is not none
 }
 
-pub spec fn Nesting.is_part_of(self, rings: [List<Point>]) -> Bool {
-  @placements.size == rings.size and @shape.is_part_of(rings)
+// Says whether the shape has just the rings that were placed, and every hole that's referred to.
+pub spec fn Nesting.is_valid(self, rings: [List<Point>]) -> Bool {
+  @placements.size == rings.size
+    and @shape.is_part_of(rings)
+    and @shape.has_real_lakes()
+    and (every ring in 0..rings.size {
+      @shape.uses_of(ring) == if @has_placed(ring) { 1 } else { 0 }
+    })
+    and every placement in @placements {
+      if placement is some(sides) { sides.inner.is_in(@shape) and sides.outer.is_in(@shape) }
+    }
 }
 
 pub fn Nesting.new(ring_count: Size) -> Nesting {
@@ -39,7 +42,7 @@ pub fn Nesting.new(ring_count: Size) -> Nesting {
 // Places the rings that begin at a junction. It has to be given every junction in order, up to the
 // first fault.
 pub fn Nesting.visit(edit self, junction: Junction, rings: [List<Point>]) {
-  claim if (old self).is_part_of(rings) { @is_part_of(rings) }
+  claim if (old self).is_valid(rings) { @is_valid(rings) }
   claim every edge in junction.rightward { @has_placed(edge.ring) }
   claim every ring: Int {
     if (old self).has_placed(ring) { @has_placed(ring) }
@@ -57,8 +60,12 @@ pub fn Nesting.into_shape(take self) -> Shape { @shape }
 // `bottom` is the lower of the two edges at the ring's least corner, so the ring's inside is above
 // it.
 fn Nesting.place(edit self, bottom: Edge, rings: [List<Point>], outer: Region) {
-  proved require not @has_placed(bottom.ring), outer.is_in(@shape)
-  claim if (old self).is_part_of(rings) { @is_part_of(rings) }
+  claim if (old self).is_valid(rings)
+      and not (old self).has_placed(bottom.ring)
+      and outer.is_in(old @shape) {
+    @is_valid(rings)
+  }
+
   claim every ring: Int {
     @has_placed(ring) == ((old self).has_placed(ring) or ring == bottom.ring)
   }

@@ -20,13 +20,16 @@ pub type Polygon {
 
 // Polygons that meet only at points, if at all, in order of their shells' least corners.
 pub type Shape { pub readonly polygons: List<Polygon> }
-  // An island is in a hole that exists, of an earlier polygon.
-  claim every index, polygon in @polygons {
-    if polygon.island_in is some(lake) { lake.polygon < index and has_hole(@polygons, lake) }
-  }
 
-pub spec fn has_hole(polygons: [Polygon], id: HoleId) -> Bool {
-  id.polygon < polygons.size and id.hole < polygons[id.polygon].holes.size
+// Says whether each island is in a hole that exists, of an earlier polygon.
+pub spec fn Shape.has_real_lakes(self) -> Bool {
+  every index, polygon in @polygons {
+    if polygon.island_in is some(lake) { lake.polygon < index and @has_hole(lake) }
+  }
+}
+
+pub spec fn Shape.has_hole(self, id: HoleId) -> Bool {
+  id.polygon < @polygons.size and id.hole < @polygons[id.polygon].holes.size
 }
 
 // Says whether the shape has each of the caller's rings once, as a shell or a hole, and no others.
@@ -57,7 +60,6 @@ internal fn Shape.add_shell(
   rings: [List<Point>],
   island_in: HoleId?,
 ) -> Size {
-  proved require if island_in is some(lake) { has_hole(@polygons, lake) }
   claim @gained(source, rings, old self)
 
   @polygons.push(Polygon { shell: normalized(source, rings[source], :shell), holes: [], island_in })
@@ -66,7 +68,7 @@ internal fn Shape.add_shell(
 
 internal fn Shape.add_hole(edit self, source: Size, rings: [List<Point>], polygon: Size) -> HoleId {
   claim @gained(source, rings, old self)
-  claim has_hole(@polygons, result)
+  claim @has_hole(result)
 
   hole = @polygons[polygon].holes.size
   @polygons[polygon].holes.push(normalized(source, rings[source], :hole))

@@ -34,12 +34,10 @@ pub type Sweep {
   crossings: Heap<ExactPoint>,  // Those found ahead of the line. Some may be there twice.
   active: CursorList<Edge>,     // The edges that the line cuts, from bottom to top.
 }
-  // So the line stops at the left end of every edge that's still waiting.
   claim is_falling(@corners)
   claim every i in 0..@waiting.size {
     every j in 0..i { @waiting[i].left() <= @waiting[j].left() }
   }
-  claim every edge in @waiting { @corners.has(edge.left()) }
 
 spec fn is_falling(corners: [Point]) -> Bool {
   every i in 0..corners.size {
@@ -47,18 +45,22 @@ spec fn is_falling(corners: [Point]) -> Bool {
   }
 }
 
-// Says whether the line has yet to reach an edge.
-pub spec fn Sweep.awaits(self, edge: Edge) -> Bool { @waiting.has(edge) }
+// Says whether the line has yet to reach an edge, and will stop at the left end of each such edge.
+pub spec fn Sweep.awaits(self, edge: Edge) -> Bool {
+  @waiting.has(edge) and every other in @waiting { @corners.has(other.left()) }
+}
 
 // How many copies of an edge are on the line or ahead of it.
 pub spec fn Sweep.copies_of(self, edge: Edge) -> Int {
   @waiting.count_of(edge) + @active.items().count_of(edge)
 }
 
+// The edges have to make up whole rings.
 pub fn Sweep.new(take edges: List<Edge>) -> Sweep {
-  proved require are_closed(edges)
   claim every edge: Edge { result.copies_of(edge) == (old edges).count_of(edge) }
-  claim every edge in old edges { result.awaits(edge) }
+  claim if are_closed(old edges) {
+    every edge in old edges { result.awaits(edge) }
+  }
 
   var corners = edges.map(edge => edge.from)
   corners.sort_by_int(sort_key)
@@ -68,10 +70,18 @@ pub fn Sweep.new(take edges: List<Edge>) -> Sweep {
 
   // Each edge ends where another begins, so both of its ends are corners.
   prove every edge in edges { corners.has(edge.from) }
-  prove every edge in edges { corners.has(edge.to) }
+  prove if are_closed(edges) {
+    every edge in edges { corners.has(edge.to) and corners.has(edge.left()) }
+  }
 
   edges.sort_by_int(edge => sort_key(edge.left()))
   edges.reverse()
+
+  // This step only makes the proof quicker.
+  prove if are_closed(old edges) {
+    every edge in edges { corners.has(edge.left()) }
+  }
+
   Sweep { corners, waiting: edges, crossings: Heap(), active: CursorList() }
 }
 
