@@ -18,7 +18,7 @@
 - No rings at all make an empty shape, which has no centroid. An empty ring is a fault, and the only one with no location.
 - A corner in the middle of a straight side is kept.
 - Each ring starts at its least corner, by x and then y. Polygons and holes are in order of those corners, and from bottom to top if they share one, so only `source` depends on how the input was arranged.
-- Faults of whole rings come first, in input order, and those rings aren't checked further. The rest go from left to right.
-- Apart from overlaps, a point gets at most one fault: a crossing, or else a corner crossing, or else a self-touch. A strand that overlaps another at that point isn't checked for the last two. So mending one fault can uncover another at the same place.
-- Where several edges are stacked, each is named in an overlap, but not every pair is listed.
+- Faults of whole rings come first, in input order, and those rings aren't checked further. The rest go from left to right, and at one point the overlaps that begin there come first.
+- Apart from overlaps, a point gets at most one fault: a crossing, or else a corner crossing, or else a self-touch. A strand that overlaps another or itself at that point isn't checked for the last two. So mending one fault can uncover another at the same place.
+- Where several edges are stacked, each is named in an overlap, and every stretch that two of them share is within one, but not every pair is listed.
 - Every fault is listed unless the caller passes `max_faults`. A value below 1 is the caller's bug, and panics.

@@ -58,17 +58,34 @@ A fault prints as a sentence, and its `at()` is a place to mark on a drawing. It
 `locate` has no index. It looks at each ring's bounding box, and at every edge of the rings whose boxes hold the point, which took about 6 ms for a million edges.
 
 ## What's proved
-These hold for every call that returns.
-- A ring's `twice_area` is exactly what the shoelace formula gives for the points that it was made from, and its `locate` follows the even-odd rule for them. Reversing those points, or starting at another one, changes neither.
-- No ring that's returned has the same corner twice in a row. No shell runs clockwise, and no hole counterclockwise.
+These hold for every call that returns or fails. They don't say which input is accepted, or that a call ends without a panic.
+
+**When rings are accepted**
+- Each of your rings comes back exactly once, as a shell or a hole, and no other ring does. It has the same edges as the list at its `source`, apart from those of no length.
+- A ring's `twice_area` is exactly what the shoelace formula gives for that list, and its `locate` follows the even-odd rule for it. Reversing the list, starting it at another corner or repeating a corner changes neither.
+- A ring starts at its least corner, and never has the same corner twice in a row. No shell runs clockwise, and no hole counterclockwise.
 - A polygon's `twice_area()` is its shell's less its holes', and a shape's is the sum of its polygons'.
-- The two edges of a `crossing` aren't parallel, and its point is strictly between the ends of both. The two edges of an `overlap` both contain its stretch, which has some length.
+- A point is inside a polygon exactly when it's inside the shell and outside every hole, and outside a shape exactly when it's outside every polygon. A shape only says `border` on one of your edges, and `inside` within one of your rings.
+- Reordering a whole set of rings, or redrawing them in those three ways, changes neither its area nor any point's location, **provided that both are accepted and give the same shells and holes in the same order.** That they always do is only tested.
+- `island_in` names a hole that exists, in an earlier polygon. That it's the right one is only tested.
+- Every one of your edges went through the check for faults at its left end, and none was found there. That the check finds all that's wrong is only tested.
+
+**When they're refused**
+- A fault that names edges names two different ones of yours, with your ring and edge numbers, in input order. Those of a `self_touch` are in the same ring.
+- The edges of a `crossing` aren't parallel, and its point is strictly between the ends of both.
+- The edges of an `overlap` both contain its stretch, which has some length and ends where they part.
+- A `duplicate_ring` has the same edges as the earlier ring that it names. A `too_few_corners` ring has the same edges as the fewer than three corners that it lists. These two kinds come first, in input order.
+- There are at most `max_faults` faults, and `has_more` is only true if there are that many.
 
 ## What's only tested or checked
-These are tested against a slow model, on random rings from crowded little grids and from the whole range of coordinates:
-- Unsound rings are always refused, sound ones never are, and no crossing is missed.
-- Each ring becomes the right shell, hole or island. So it's only tested that a whole shape's area and locations are right, and don't depend on how its rings were ordered or drawn.
-- Centroids are right.
-- A fault's edges are the ones at those positions in your input, and the four other kinds of fault are real.
+These are compared with a slow model, on random rings from crowded little grids and from the whole range of coordinates. Tall scenes, with over 256 edges on the sweep line, are compared too, for their nesting, order, locations and faults.
+- Unsound rings are always refused, and sound ones never are.
+- Each ring becomes the right shell, hole or island. So it's only tested that a whole shape's area and locations are right, and that redrawing its rings never changes them.
+- Polygons and holes are in order, and each polygon's centroid is right, as is a shape's. An `ExactPoint` is in lowest terms.
+- Each crossing, corner crossing, self-touch, overlapping edge, short ring and repeated ring is listed as NOTES.md says, whatever else is wrong. None is listed twice, and those between edges go from left to right.
+- The strands of a `corner_crossing` do cross, and those of a `self_touch` don't.
+- `max_faults` keeps the first faults, and `has_more` is true exactly when there are others.
 
-That a `corner_crossing` or a `self_touch` is on both of its edges is checked whenever one is made. Overflow is checked at run time too, and would take billions of corners.
+test/large.stet runs six inputs of about 200,000 corners or crossings, whose answers are known or can be checked one by one.
+
+That a `corner_crossing` or a `self_touch` is on both of its edges is checked whenever one is made, and so is that a refusal has a fault. Overflow is checked at run time too, and would take billions of corners.
