@@ -67,9 +67,9 @@ pub fn Sweep.new(take edges: List<Edge>) -> Sweep {
   corners.dedup()
   prove every edge in edges { corners.has(edge.from) }
   corners.reverse()
+  prove every edge in edges { corners.has(edge.from) }
 
   // Each edge ends where another begins, so both of its ends are corners.
-  prove every edge in edges { corners.has(edge.from) }
   prove if are_closed(edges) {
     every edge in edges { corners.has(edge.to) and corners.has(edge.left()) }
   }
