@@ -32,13 +32,42 @@ fn confirm_pace(name: Str, scene: Scene, easier: Scene, max_ratio: F64) {
   if ratio > max_ratio { panic("too slow: {name}") }
 }
 
+// Returns a coordinate from the whole range that a signed number of that many bits has.
 fn coordinate(edit rng: Rng, bits: Int) -> i32 { i32(rng.below(1 << bits) - (1 << (bits - 1))) }
 
-fn scribble(bits: Int) -> Scene {
-  var rng = random.new(1)
-  [List.filled_by(300, _ => Point(coordinate(edit rng, bits), coordinate(edit rng, bits)))]
+// A scribble is nearly all crossings. A zigzag is sound. In a crossed zigzag, each crossing has to
+// be placed among many edges that have nothing to do with it.
+type Drawing = scribble | zigzag | crossed_zigzag
+
+fn drawn(drawing: Drawing, bits: Int) -> Scene {
+  var rng = random.new(bits)
+  match drawing {
+    :scribble => [scribble(edit rng, bits, 300)]
+    :zigzag => [zigzag(edit rng, bits)]
+    :crossed_zigzag => [zigzag(edit rng, bits), scribble(edit rng, bits, 10)]
+  }
 }
 
-fn main() {
-  confirm_pace("a scribble with 32 bits, against 16", scribble(32), scribble(16), 5.0)
+fn scribble(edit rng: Rng, bits: Int, corners: Size) -> List<Point> {
+  List.filled_by(corners, _ => Point(coordinate(edit rng, bits), coordinate(edit rng, bits)))
 }
+
+// Goes from side to side on its way up, and comes back down the left.
+fn zigzag(edit rng: Rng, bits: Int) -> List<Point> {
+  heights = Set.of(List.filled_by(8000, _ => coordinate(edit rng, bits))).keys().sorted()
+  left = i32(-(1 << (bits - 1)))
+  var ring = heights.map(y => Point(max(left + 1, coordinate(edit rng, bits)), y))
+  ring.extend([Point(left, heights[heights.size - 1]), Point(left, heights[0])])
+  ring
+}
+
+fn confirm_any_coordinates_are_quick() {
+  for drawing in Drawing.all {
+    for bits in 20..=32 by 4 {
+      name = "a {drawing.name} with {bits} bits, against 16"
+      confirm_pace(name, drawn(drawing, bits), drawn(drawing, 16), 5.0)
+    }
+  }
+}
+
+fn main() { confirm_any_coordinates_are_quick() }
