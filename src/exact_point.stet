@@ -53,9 +53,9 @@ pub fn is_before(a: ExactPoint, b: ExactPoint) -> Bool {
     == ((a.x_numerator * b.denominator, a.y_numerator * b.denominator)
       < (b.x_numerator * a.denominator, b.y_numerator * a.denominator))
 
-  by_x = compare_scaled(a.x_numerator, b.x_numerator, a.denominator, b.denominator)
+  by_x = compare_products(a.x_numerator, b.denominator, b.x_numerator, a.denominator)
   if by_x != 0 { return by_x < 0 }
-  compare_scaled(a.y_numerator, b.y_numerator, a.denominator, b.denominator) < 0
+  compare_products(a.y_numerator, b.denominator, b.y_numerator, a.denominator) < 0
 }
 
 // Returns a positive number if the point is above a segment, a negative one if it's below, and 0 if
@@ -72,21 +72,30 @@ pub fn side_of(point: ExactPoint, left: Point, right: Point) -> i128 {
 
   x = point.x_numerator - point.denominator * left.x
   y = point.y_numerator - point.denominator * left.y
-  compare_scaled(y, x, i128(right.y) - left.y, i128(right.x) - left.x)
+  compare_products(y, i128(right.x) - left.x, x, i128(right.y) - left.y)
 }
 
-// Returns the sign of a - b * times / over. That product may not fit in an i128.
-fn compare_scaled(a: i128, b: i128, times: i128, over: i128) -> Int {
-  claim if over > 0 {
-    (result > 0) == (a * over > b * times) and (result < 0) == (a * over < b * times)
-  }
+// Returns the sign of a * a_factor - b * b_factor. Those products may not fit in an i128.
+fn compare_products(a: i128, a_factor: i128, b: i128, b_factor: i128) -> i128 {
+  claim (result > 0) == (a * a_factor > b * b_factor)
+  claim (result < 0) == (a * a_factor < b * b_factor)
 
-  if a > scaled(b, times, over, :floor) { return 1 }
-  if a < scaled(b, times, over, :ceiling) { -1 } else { 0 }
+  (a_high, a_low) = wide_product(a, a_factor)
+  (b_high, b_low) = wide_product(b, b_factor)
+  if a_high != b_high { (a_high - b_high).sign() } else { (a_low - b_low).sign() }
 }
 
-fn scaled(number: i128, times: i128, over: i128, rounding: Round) -> i128 {
-  number.mul_div(times, over, rounding) else panic("a coordinate times a denominator fits")
+// A numerator has at most 99 bits and a denominator 67, so either half of the one times the other
+// fits in an i128.
+const low_bits = 48
+const base: i128 = 1 << low_bits
+
+// Returns the product's high and low parts.
+fn wide_product(numerator: i128, factor: i128) -> (i128, i128) {
+  claim result.0 * base + result.1 == numerator * factor and 0 <= result.1 < base
+
+  low = (numerator & (base - 1)) * factor
+  ((numerator >> low_bits) * factor + (low >> low_bits), low & (base - 1))
 }
 
 fn nearest(numerator: i128, denominator: i128) -> i32 {
