@@ -70,4 +70,17 @@ fn confirm_any_coordinates_are_quick() {
   }
 }
 
-fn main() { confirm_any_coordinates_are_quick() }
+// Rectangles inside each other, which all stand on one line.
+fn arches(count: i32) -> Scene {
+  var rings: Scene = []
+  for r in 1..=count {
+    rings.push([Point(-r, 0), Point(r, 0), Point(r, r), Point(-r, r)])
+  }
+
+  rings
+}
+
+fn main() {
+  confirm_any_coordinates_are_quick()
+  confirm_pace("2000 arches, against 125", arches(2000), arches(125), 5.0)
+}
