@@ -70,17 +70,51 @@ fn confirm_any_coordinates_are_quick() {
   }
 }
 
-// Rectangles inside each other, which all stand on one line.
-fn arches(count: i32) -> Scene {
-  var rings: Scene = []
-  for r in 1..=count {
-    rings.push([Point(-r, 0), Point(r, 0), Point(r, r), Point(-r, r)])
-  }
+// In each of these most edges meet many others, but the faults are about as few as the corners.
+type Crowd = arches | flat_ring | littered_flat_ring | fan
 
-  rings
+fn crowded(crowd: Crowd, count: Size) -> Scene {
+  var rng = random.new(count)
+  match crowd {
+    :arches => List.filled_by(count, i => arch(i + 1))
+    :flat_ring => [flat_ring(edit rng, count)]
+    :littered_flat_ring =>
+      [flat_ring(edit rng, count)] + List.filled_by(count, i => litter(edit rng, 4 * i))
+    :fan => List.filled_by(count, i => [at(0, 0), at(9, 2 * i), at(9, 2 * i + 1)])
+  }
+}
+
+fn at(x: Int, y: Int) -> Point { Point(i32(x), i32(y)) }
+
+// A rectangle that stands on the x axis, around all the smaller ones.
+fn arch(size: Int) -> List<Point> { [at(-size, 0), at(size, 0), at(size, size), at(-size, size)] }
+
+// Goes back and forth on the x axis.
+fn flat_ring(edit rng: Rng, corners: Size) -> List<Point> {
+  List.filled_by(corners, _ => at(rng.below(4 * corners), 0))
+}
+
+// A small ring that may touch the x axis, cross it or run along it.
+fn litter(edit rng: Rng, left: Int) -> List<Point> {
+  List.filled_by(3, _ => at(left + rng.below(4), rng.between(-2, 2)))
+}
+
+// What lay along the x axis then lies along the step (run, rise).
+fn turned(scene: Scene, run: Int, rise: Int) -> Scene {
+  scene.map(ring => ring.map(p => at(run * p.x - rise * p.y, rise * p.x + run * p.y)))
+}
+
+fn confirm_crowds_are_quick() {
+  for crowd in Crowd.all {
+    for (run, rise) in [(1, 0), (0, 1), (3, -2)] {
+      name = "{crowd.name} along ({run}, {rise}), 2000 against 125"
+      large = turned(crowded(crowd, 2000), run, rise)
+      confirm_pace(name, large, turned(crowded(crowd, 125), run, rise), 5.0)
+    }
+  }
 }
 
 fn main() {
   confirm_any_coordinates_are_quick()
-  confirm_pace("2000 arches, against 125", arches(2000), arches(125), 5.0)
+  confirm_crowds_are_quick()
 }
