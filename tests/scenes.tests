@@ -112,6 +112,23 @@ pub fn tangled_scene(seed: Int) -> List<List<Point>> {
   redrawn(edit rng, rings)
 }
 
+// Returns rings with most of their corners on one line, so that their edges are stacked deep where
+// others touch and cross them.
+fn stacked_scene(seed: Int) -> List<List<Point>> {
+  var rng = random.new(seed)
+  grid = Grid { size: 6, scale: if rng.chance(0.5) { :tiny } else { :stretched } }
+  (run, rise) = [(1, 0), (0, 1), (1, 1), (1, -1)][rng.below(4)]
+  count = 2 + rng.below(4)
+  rings = List.filled_by(count, _ => List.filled_by(3 + rng.below(6), _ => {
+    step = rng.between(-3, 3)
+    on_line = (3 + step * run, 3 + step * rise)
+    (x, y) = if rng.chance(0.65) { on_line } else { (rng.below(7), rng.below(7)) }
+    grid.point(edit rng, x, y)
+  }))
+
+  redrawn(edit rng, rings)
+}
+
 pub fn faulty_scenes(seed: Int) -> List<List<List<Point>>> {
-  [messy_scene(seed), tangled_scene(seed)]
+  [messy_scene(seed), tangled_scene(seed), stacked_scene(seed)]
 }
