@@ -72,6 +72,12 @@ pub fn has_lower_slope(a: Edge, b: Edge) -> Bool {
     < (i128(b.right().y) - b.left().y) * (i128(a.right().x) - a.left().x)
 }
 
+pub fn have_same_slope(a: Edge, b: Edge) -> Bool {
+  claim result == are_parallel(a, b)
+
+  not has_lower_slope(a, b) and not has_lower_slope(b, a)
+}
+
 pub spec fn Edge.is_part_of(self, points: [Point]) -> Bool {
   @index < points.size
     and @from == points[@index]

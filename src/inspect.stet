@@ -1,5 +1,5 @@
 // Decides what's wrong at one junction, from the edges that meet there.
-import ./edge { Edge, edge_after, has_lower_slope }
+import ./edge { Edge, edge_after, have_same_slope }
 import ./fault { Contact, Crossing, Fault, Overlap, contact_of, crossing_of, overlap_of }
 import ./point { Point }
 import ./sweep { Junction }
@@ -60,30 +60,36 @@ fn bad_contact_at(junction: Junction, rings: [List<Point>]) -> Fault? {
 }
 
 // Returns the strand of each spoke, counterclockwise. Strands that overlap another spoke are left
-// out, since they're on neither side of it, and the overlap is already a fault.
+// out, since they're on neither side of it, and the overlap is already a fault. A spoke that the
+// sweep has buried is missing from the junction, so the clear spokes are the ones to count.
 fn strands_around(junction: Junction, corner: Point, rings: [List<Point>]) -> List<Edge> {
   claim if junction.is_in(rings) {
     every strand in result { strand.is_in(rings) }
   }
 
-  overlapping = overlapping_in(junction.rightward) + overlapping_in(junction.leftward)
-  left_out = Set.of(overlapping.map(spoke => strand_of(spoke, corner, rings)))
-  spokes = junction.rightward + junction.leftward.reversed()
-  spokes.map(spoke => strand_of(spoke, corner, rings)).filter(strand => not left_out.has(strand))
+  spokes = clear_spokes(junction.rightward) + clear_spokes(junction.leftward).reversed()
+  strands = spokes.map(spoke => strand_of(spoke, corner, rings))
+  var spoke_counts = Map<Edge, Int>()
+  for strand in strands { spoke_counts.increment(strand) }
+  strands.filter(strand => spoke_counts.get(strand) == 2)
 }
 
 fn strand_of(spoke: Edge, corner: Point, rings: [List<Point>]) -> Edge {
   if spoke.to == corner { edge_after(spoke, rings[spoke.ring]) } else { spoke }
 }
 
-fn overlapping_in(spokes: [Edge]) -> List<Edge> {
-  var overlapping = List<Edge>()
-  for i in 1..spokes.size {
-    (a, b) = (spokes[i - 1], spokes[i])
-    if not has_lower_slope(a, b) and not has_lower_slope(b, a) { overlapping.extend([a, b]) }
+// Takes the spokes on one side of a junction, in order, and returns those that overlap no other.
+fn clear_spokes(spokes: [Edge]) -> List<Edge> {
+  claim every spoke in result { spokes.has(spoke) }
+
+  var clear = List<Edge>()
+  for i, spoke in spokes {
+    if i > 0 and have_same_slope(spokes[i - 1], spoke) { continue }
+    if i + 1 < spokes.size and have_same_slope(spoke, spokes[i + 1]) { continue }
+    clear.push(spoke)
   }
 
-  overlapping
+  clear
 }
 
 // Going around a point, the spokes of strands that don't cross pair up like brackets.

@@ -3,8 +3,11 @@
 //
 // The line takes points with the same x from bottom to top, as if it leaned very slightly. Vertical
 // edges then need no special handling.
+//
+// Where edges are stacked along each other, only the two that reach farthest stay on the line. The
+// rest are *buried*: they're in no junction after that, so a deep stack costs no more than a pair.
 import ./cursor_list { CursorList }
-import ./edge { Edge, are_closed, crossing_point, has_lower_slope }
+import ./edge { Edge, are_closed, crossing_point, has_lower_slope, have_same_slope }
 import ./exact_point { ExactPoint, is_before, side_of }
 import ./point { Point, sort_key }
 
@@ -32,7 +35,7 @@ pub type Sweep {
   corners: List<Point>,         // Those not reached yet, with the next one last.
   waiting: List<Edge>,          // Likewise, by their left ends.
   crossings: Heap<ExactPoint>,  // Those found ahead of the line. Some may be there twice.
-  active: CursorList<Edge>,     // The edges that the line cuts, from bottom to top.
+  active: CursorList<Edge>,     // The unburied edges that the line cuts, from bottom to top.
 }
   claim is_falling(@corners)
   claim every i in 0..@waiting.size {
@@ -97,7 +100,7 @@ pub Sweep is Iterator {
     }
 
     // No edge is skipped. Each one waits until the junction at its left end, and the sweep goes on
-    // until then. That it stays on the line until its right end is only tested.
+    // until then. That it stays on the line until it ends or is buried is only tested.
     claim every edge: Edge {
       if (old self).awaits(edge) {
         result is some(junction) and (@awaits(edge) or junction.starts(edge))
@@ -113,11 +116,12 @@ pub Sweep is Iterator {
     var rightward = leftward.filter(edge => corner != edge.right())
     move_edges_from(edit @waiting, corner, edit rightward)
     rightward.sort_with(has_lower_slope)
-    insert_all(edit @active, rightward)
+    kept = unburied(rightward)
+    insert_all(edit @active, kept)
 
     above = @active.next()
-    look_for_crossing(edit @crossings, below, rightward.first() else above)
-    look_for_crossing(edit @crossings, rightward.last(), above)
+    look_for_crossing(edit @crossings, below, kept.first() else above)
+    look_for_crossing(edit @crossings, kept.last(), above)
     Junction { at, leftward, rightward, below }
   }
 }
@@ -171,6 +175,26 @@ fn move_edges_from(edit waiting: List<Edge>, corner: Point?, edit rightward: Lis
     rightward.push(edge)
     _ = waiting.pop()
   }
+}
+
+// Takes the edges that leave a point, in order of slope, and keeps the two of each slope that reach
+// farthest. One meets all that the stack does, and the other shows how far it's an overlap.
+fn unburied(edges: [Edge]) -> List<Edge> {
+  claim every edge: Edge { result.count_of(edge) <= edges.count_of(edge) }
+
+  var kept = List<Edge>()
+  for edge in edges {
+    if kept.size >= 2 and have_same_slope(kept[kept.size - 2], edge) {
+      last = kept.size - 1
+      shorter = if kept[last - 1].right() < kept[last].right() { last - 1 } else { last }
+      if edge.right() <= kept[shorter].right() { continue }
+      _ = kept.remove(shorter)
+    }
+
+    kept.push(edge)
+  }
+
+  kept
 }
 
 fn insert_all(edit active: CursorList<Edge>, edges: [Edge]) {
