@@ -54,7 +54,7 @@ fn crossing_at(junction: Junction) -> Fault? {
 fn bad_contact_at(junction: Junction, rings: [List<Point>]) -> Fault? {
   claim if junction.is_in(rings) and result is some(fault) { fault.is_between_edges_in(rings) }
 
-  corner = try junction.at.to_point()
+  corner = junction.at.to_point() else panic("a junction with no crossing is a corner")
   strands = strands_around(junction, corner, rings)
   corner_crossing(strands, corner) else self_touch(strands, corner)
 }
