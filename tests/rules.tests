@@ -41,6 +41,15 @@ fn Totals.has_centroid(self, center: ExactPoint) -> Bool {
   model.is_in_lowest_terms(center)
     and center.denominator * scale == 3 * @twice_area
     and (center.x_numerator * scale, center.y_numerator * scale) == (@x, @y)
+    and are_near(center.x(), center.rounded().x, @x, 3 * @twice_area)
+    and are_near(center.y(), center.rounded().y, @y, 3 * @twice_area)
+}
+
+// Says whether a float and a whole number are each about as near to a fraction as they can be.
+fn are_near(float: F64, whole: i32, numerator: i128, denominator: i128) -> Bool {
+  rest = numerator - denominator * whole
+  error = float - (F64(whole) + F64(rest) / F64(denominator))
+  2 * rest.abs() <= denominator and error.abs() <= 4.0 * F64.epsilon() * float.abs()
 }
 
 test "the area, the centroid and each point's location agree with the model" (seed: Int) {
@@ -55,6 +64,7 @@ test "the area, the centroid and each point's location agree with the model" (se
   }
 
   expect shape.twice_area() == totals.twice_area
+  expect 2.0 * shape.area() == F64(totals.twice_area)
   expect (shape.centroid() is none) == scene.is_empty()
   if shape.centroid() is some(center) { expect totals.has_centroid(center) }
 
@@ -76,6 +86,7 @@ test "each polygon's own area, centroid and locations agree with the model" (see
     }
 
     expect polygon.twice_area() == totals.twice_area and totals.twice_area > 0
+    expect 2.0 * polygon.area() == F64(totals.twice_area)
     expect totals.has_centroid(polygon.centroid())
     for point in points { expect polygon.locate(point) == model.locate(rings, point) }
   }
