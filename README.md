@@ -53,7 +53,7 @@ A fault prints as a sentence, and its `at()` is a place to mark on a drawing. It
 | `too_few_corners` | A ring has fewer than three corners. |
 
 ## Speed
-`assemble` takes about (n + k) log n steps, for n corners and k pairs of edges that meet. A million corners took under half a second, and a million crossings a second and a half, in about 200 MB. A scribble can cross itself about n² times, so pass `max_faults` for input that you don't trust. `invalid.has_more` then says whether the list was cut short.
+`assemble` takes about (n + k) log n steps, for n corners and k pairs of edges that cross, however many touch or overlap. A million corners took about half a second, and a million crossings under two seconds, in about 200 MB. A scribble can cross itself about n² times, so pass `max_faults`, which has to be at least 1, for input that you don't trust. `invalid.has_more` then says whether the list was cut short.
 
 `locate` has no index. It looks at each ring's bounding box, and at every edge of the rings whose boxes hold the point, which took about 6 ms for a million edges.
 
@@ -78,14 +78,14 @@ These hold for every call that returns or fails. They don't say which input is a
 - There are at most `max_faults` faults, and `has_more` is only true if there are that many.
 
 ## What's only tested or checked
-These are compared with a slow model, on random rings from crowded little grids and from the whole range of coordinates. Tall scenes, with over 256 edges on the sweep line, are compared too, for their nesting, order, locations and faults.
+These are compared with a slow model, on random rings from crowded little grids and from the whole range of coordinates, and on deep stacks of edges. Tall scenes, with over 256 edges on the sweep line, are compared too, for their nesting, order, locations and faults.
 - Unsound rings are always refused, and sound ones never are.
 - Each ring becomes the right shell, hole or island. So it's only tested that a whole shape's area and locations are right, and that redrawing its rings never changes them.
-- Polygons and holes are in order, and each polygon's centroid is right, as is a shape's. An `ExactPoint` is in lowest terms.
+- Polygons and holes are in order, and each polygon's centroid is right, as is a shape's. An `ExactPoint` is in lowest terms, and `area()`, `x()`, `y()` and `rounded()` are close to the exact values.
 - Each crossing, corner crossing, self-touch, overlapping edge, short ring and repeated ring is listed as NOTES.md says, whatever else is wrong. None is listed twice, and those between edges go from left to right.
 - The strands of a `corner_crossing` do cross, and those of a `self_touch` don't.
 - `max_faults` keeps the first faults, and `has_more` is true exactly when there are others.
 
-test/large.stet runs six inputs of about 200,000 corners or crossings, whose answers are known or can be checked one by one.
+test/large.stet runs six inputs of about 200,000 corners or crossings, whose answers are known or can be checked one by one. test/speed.stet compares times, to check that neither large coordinates nor crowds of touching or overlapping edges make each corner and fault much slower.
 
 That a `corner_crossing` or a `self_touch` is on both of its edges is checked whenever one is made, and so is that a refusal has a fault. Overflow is checked at run time too, and would take billions of corners.
