@@ -11,18 +11,23 @@ fn count_faults(scene: Scene) -> Int {
   0
 }
 
-// Returns the seconds taken for each corner and fault.
+// Returns the seconds taken for each corner and fault. A quick scene is repeated, since on a busy
+// machine it would otherwise be the only kind to finish without being interrupted.
 fn pace_of(scene: Scene) -> F64 {
   start = Clock.monotonic()
-  items = count_faults(scene) + scene.sum(ring => ring.size)
-  (Clock.monotonic() - start).float_seconds() / F64(items)
+  var items = 0
+  loop {
+    items += count_faults(scene) + scene.sum(ring => ring.size)
+    elapsed = Clock.monotonic() - start
+    if elapsed >= 50ms { return elapsed.float_seconds() / F64(items) }
+  }
 }
 
-// The scenes take turns, and each one's best run counts, so that other work on the machine can't
-// fail the test.
+// The scenes take turns, and each one's best run counts, so that a burst of other work on the
+// machine doesn't fail the test.
 fn confirm_pace(name: Str, scene: Scene, easier: Scene, max_ratio: F64) {
   var pace = F64.infinity(), easier_pace = F64.infinity()
-  for _ in 0..5 {
+  for _ in 0..3 {
     pace = min(pace, pace_of(scene))
     easier_pace = min(easier_pace, pace_of(easier))
   }
