@@ -1,25 +1,40 @@
 # Notes
 
 ## Open questions about the spec
-- **How large is a coordinate?** The spec says only "integer". It's an `i32`, over its whole range, since areas, centroids and crossings are then exact in an `i128`.
-- **Does "doubled up" cover a whole ring that's given twice?** The copy could be a slip, or a hole that cancels its shell, so it's refused with a fault that names both rings. Only repeated corners are dropped.
-- **May rings touch?** Different rings may touch at single points, even if a hole then cuts its polygon in two. A ring that touches itself is refused, since it hides a hole or a second shell. So are edges that share a stretch, since that stretch borders nothing.
-- **Which edges "really do cross" when rings cross exactly at a corner?** No edge passes through the middle of another there. That's a fault of its own kind, which names an edge of each strand, and the corner where the two meet.
-- **And when they cross along a shared stretch?** Two equal squares, one slid halfway over the other, have no two edges that cross. They're refused with overlaps alone, just as neighbors with a shared wall are. Telling those apart would take another kind of fault.
+- **Should repair refuse a scrap or a spike that passes through an outline?** It refuses just the crossings that assembling lists. So a spike that passes through the middle of an edge is refused, but one with a corner at that point is removed, and so is a ring of two corners wherever it lies. No area crosses another in any of these.
+- **Is a tangle's "point on each named outline" one point or two?** It's one, as in the ticket's case 7, since two tangled rings always meet. They may only meet on a cut or a spike, so those count as outline.
 
 ## Rules that must always hold
-1. Reordering my rings, reversing them, starting them at another corner or repeating a corner never changes the area, or where any point lies.
+1. Reordering my rings, reversing them, starting them at another corner or repeating a corner never changes whether they're accepted, the area, or where any point lies.
 2. Rings that cross are always refused, and sound rings never are.
-3. A fault is real: the edges that it names are mine, and they do what it says at the place that it gives.
+3. A fault is real: the edges or rings that it names are mine, and they do what it says at the place that it gives.
 4. Twice the area is an exact whole number, however large the coordinates are.
-5. A point is on the border exactly when it's on one of my edges, and otherwise inside exactly when an odd number of my rings surround it.
-6. Every ring comes back once: as a counterclockwise shell, or as a clockwise hole of the shell directly around it.
+5. After assembling, a point is on the border exactly when it's on one of my edges, and otherwise inside exactly when an odd number of my rings surround it.
+6. After assembling, every ring comes back once: as a counterclockwise shell, or as a clockwise hole of the shell directly around it.
+7. Repair never moves an outline. A point on none of my edges is inside exactly when an odd number of kept rings cover it.
+8. Assembling accepts the repaired rings, with the same area and locations. Repairing them again gives the same rings and an empty report.
 
 ## Other rules
-- No rings at all make an empty shape, which has no centroid. An empty ring is a fault, and the only one with no location.
-- A corner in the middle of a straight side is kept.
+- A coordinate is an `i32`, over its whole range.
+- No rings at all make an empty shape, which has no centroid.
 - Each ring starts at its least corner, by x and then y. Polygons and holes are in order of those corners, and from bottom to top if they share one, so only `source` depends on how the input was arranged.
+- Every fault but a tangle is listed unless the caller passes `max_faults`. A value below 1 is the caller's bug, and panics.
+
+Assembling:
+- A whole ring that's given twice is refused, with a fault that names both. An empty ring is a fault, and the only one with no location.
+- Different rings may touch at single points, even if a hole then cuts its polygon in two. A ring that touches itself is refused, and so are edges that share a stretch.
+- Rings that cross exactly at a corner get a fault that names an edge of each strand, and that corner. Rings that only cross along a shared stretch get overlaps alone.
+- A corner in the middle of a straight side is kept.
 - Faults of whole rings come first, in input order, and those rings aren't checked further. The rest go from left to right, and at one point the overlaps that begin there come first.
 - Apart from overlaps, a point gets at most one fault: a crossing, or else a corner crossing, or else a self-touch. A strand that overlaps another or itself at that point isn't checked for the last two. So mending one fault can uncover another at the same place.
 - Where several edges are stacked, each is named in an overlap, and every stretch that two of them share is within one, but not every pair is listed. An edge that crosses the stack is named with any one of them.
-- Every fault is listed unless the caller passes `max_faults`. A value below 1 is the caller's bug, and panics.
+
+Repair:
+- If assembling would list crossings or corner crossings, repair refuses with those alone, in the same order, and `max_faults` counts only them.
+- Otherwise it refuses a tangle, and nothing else. It lists just one, with `has_more` false, so mending it can uncover another. A ring that's tangled with itself comes before any pair.
+- A ring that covers nothing is dropped, and so is one that covers exactly what an earlier ring does. The shape is what an odd number of the rest cover.
+- Each polygon is one connected piece, and no ring touches itself. Sound rings come back as assembling gives them, unless they cut a polygon apart.
+- Every corner is one of mine. One in the middle of a straight side stays if an edge along that side ends there. A dropped copy's edges count too, so that it doesn't matter which copy came first.
+- A ring's source is the first kept ring that runs along some stretch of it, even with a spike or a cut.
+- The report lists the dropped rings in input order, and then the stretches of kept rings' edges that aren't border, by their left ends and then their right. No two overlap, and each names an edge of a kept ring that contains it.
+- A dropped ring is marked at its first point, so an empty one has no place. A stretch is marked at its left end.
