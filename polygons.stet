@@ -33,6 +33,7 @@ pub type DuplicateRing = fault.DuplicateRing
 pub type Crossing = fault.Crossing
 pub type Contact = fault.Contact
 pub type Overlap = fault.Overlap
+pub type Tangle = fault.Tangle
 
 // Why rings were refused. The faults of whole rings come first, and then the rest from left to
 // right. `has_more` is true if `max_faults` cut the list short.

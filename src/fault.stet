@@ -12,6 +12,7 @@ pub type Fault =
   | corner_crossing(Contact)
   | self_touch(Contact)
   | overlap(Overlap)
+  | tangle(Tangle)
 
 // A ring with fewer than three corners, once its repeated ones are dropped.
 pub data ShortRing { ring: Size, corners: List<Point> }
@@ -47,6 +48,10 @@ pub type Overlap {
     if @first.has(point) and @second.has(point) { @from <= point <= @to }
   }
 
+// A ring that winds around two parts of its cover differently, if `second` is none. Otherwise two
+// rings that share some area, where each covers some that the other doesn't. `at` is on both.
+pub data Tangle { first: Size, second: Size?, at: Point }
+
 pub Crossing is Equal
 pub Contact is Equal
 pub Overlap is Equal
@@ -62,6 +67,9 @@ pub Fault is Shown {
       :self_touch(Contact { first, second, at }) => "{first} touches {second} at {at}"
       :overlap(Overlap { first, second, from, to }) =>
         "{first} overlaps {second} from {from} to {to}"
+      :tangle(Tangle { first, second: some(second), at }) =>
+        "ring {first} is tangled with ring {second} at {at}"
+      :tangle(Tangle { first, second: none, at }) => "ring {first} is tangled with itself at {at}"
     }
   }
 }
@@ -74,6 +82,7 @@ pub fn Fault.at(self) -> ExactPoint? {
     :crossing(crossing) => crossing.at
     :corner_crossing(contact) | :self_touch(contact) => ExactPoint.of(contact.at)
     :overlap(overlap) => ExactPoint.of(overlap.from)
+    :tangle(tangle) => ExactPoint.of(tangle.at)
   }
 }
 
@@ -82,7 +91,7 @@ pub spec fn Fault.whole_ring(self) -> Size? {
   match self {
     :too_few_corners(short) => short.ring
     :duplicate_ring(twin) => twin.ring
-    :crossing(_) | :corner_crossing(_) | :self_touch(_) | :overlap(_) => none
+    :crossing(_) | :corner_crossing(_) | :self_touch(_) | :overlap(_) | :tangle(_) => none
   }
 }
 
@@ -110,12 +119,27 @@ pub spec fn Fault.is_in(self, rings: [List<Point>]) -> Bool {
       | :corner_crossing(Contact { first, second, .. }) => are_two_edges_in(first, second, rings)
     :self_touch(Contact { first, second, .. }) =>
       are_two_edges_in(first, second, rings) and first.ring == second.ring
+    :tangle(tangle) => tangle.is_in(rings)
   }
+}
+
+// Says whether a tangle's rings are the caller's, in input order, and its point is on each.
+pub spec fn Tangle.is_in(self, rings: [List<Point>]) -> Bool {
+  is_on_ring(@at, @first, rings)
+    and if @second is some(second) {
+      @first < second and is_on_ring(@at, second, rings)
+    } else {
+      true
+    }
+}
+
+spec fn is_on_ring(point: Point, ring: Size, rings: [List<Point>]) -> Bool {
+  any edge: Edge { edge.ring == ring and edge.is_in(rings) and edge.has(point) }
 }
 
 // Says whether this is a fault of the caller's edges, and not of a whole ring.
 pub spec fn Fault.is_between_edges_in(self, rings: [List<Point>]) -> Bool {
-  @whole_ring() is none and @is_in(rings)
+  @whole_ring() is none and self is not :tangle(_) and @is_in(rings)
 }
 
 spec fn are_two_edges_in(first: Edge, second: Edge, rings: [List<Point>]) -> Bool {

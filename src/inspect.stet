@@ -127,7 +127,7 @@ fn begins_at(junction: Junction, edge: Edge) -> Bool { junction.at.to_point() ==
 // Says whether the fault names two different edges from the list, in input order.
 spec fn names_two_of(fault: Fault, edges: [Edge]) -> Bool {
   match fault {
-    :too_few_corners(_) | :duplicate_ring(_) => false
+    :too_few_corners(_) | :duplicate_ring(_) | :tangle(_) => false
     :crossing(Crossing { first, second, .. })
       | :overlap(Overlap { first, second, .. })
       | :corner_crossing(Contact { first, second, .. }) => are_two_of(first, second, edges)

@@ -18,7 +18,7 @@ fn point_fault(fault: Fault) -> PointFault? {
     :crossing(_) => :crossing
     :corner_crossing(_) => :corner_crossing
     :self_touch(_) => :self_touch
-    :overlap(_) | :too_few_corners(_) | :duplicate_ring(_) => none
+    :overlap(_) | :too_few_corners(_) | :duplicate_ring(_) | :tangle(_) => none
   }
 }
 

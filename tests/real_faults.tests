@@ -81,6 +81,7 @@ pub fn expect_real_faults(scene: [List<Point>], faults: [Fault]) {
         // The shared stretch is between the middle two of the four ends.
         expect [first.from, first.to, second.from, second.to].sorted()[1..3] == [from, to]
       }
+      :tangle(_) => panic("assembling lists no tangles")
     }
   }
 }
