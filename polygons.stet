@@ -1,7 +1,8 @@
 // Checked polygons with holes, on integer coordinates.
 //
 // `assemble` takes rings in any order and direction. It returns polygons that report their area and
-// centroid and where a point lies, or fails with a list of located faults.
+// centroid and where a point lies, or fails with a list of located faults. `repair` does the same
+// for outlines that are doubled up, and reports what it threw away.
 
 pub module
 
@@ -9,12 +10,14 @@ import ./src/edge
 import ./src/exact_point
 import ./src/fault { has_rings_first }
 import ./src/inspect { faults_at }
+import ./src/mend { mend }
 import ./src/nesting { Nesting }
 import ./src/outline
 import ./src/point
+import ./src/report
 import ./src/ring
 import ./src/screen { Screened, screen_rings }
-import ./src/shape
+import ./src/shape { with_sources }
 import ./src/sweep { Sweep }
 
 pub type Point = point.Point
@@ -34,6 +37,11 @@ pub type Crossing = fault.Crossing
 pub type Contact = fault.Contact
 pub type Overlap = fault.Overlap
 pub type Tangle = fault.Tangle
+
+pub type Discard = report.Discard
+pub type EmptyCover = report.EmptyCover
+pub type CopiedRing = report.CopiedRing
+pub type Stretch = report.Stretch
 
 // Why rings were refused. The faults of whole rings come first, and then the rest from left to
 // right. `has_more` is true if `max_faults` cut the list short.
@@ -109,7 +117,48 @@ pub fn assemble(rings: [List<Point>], max_faults: Int? = none) -> Shape fails In
 
   if faults.is_empty() { return nesting.into_shape() }
 
+  fail refusal(faults, max_faults)
+}
+
+// The report has the dropped rings in input order, and then the stretches from left to right.
+pub data Repaired { shape: Shape, report: List<Discard> }
+
+// Returns the area that an odd number of the rings cover, once those that cover nothing or copy an
+// earlier one are dropped. Spikes, cuts and shared walls are removed, and no outline is moved.
+//
+// It fails with the crossings and corner crossings that `assemble` would list, up to `max_faults`.
+// If there are none, it only fails for a tangle, and lists one.
+pub fn repair(rings: [List<Point>], max_faults: Int? = none) -> Repaired fails Invalid {
+  require (max_faults else 1) >= 1
+
+  crossings = crossings_in(rings, max_faults)
+  if not crossings.is_empty() { fail refusal(crossings, max_faults) }
+
+  mended = mend(rings) catch tangle { fail Invalid { faults: [:tangle(tangle)], has_more: false } }
+  assembled = assemble(mended.outlines.map(outline => outline.corners), max_faults: 1) catch _ {
+    panic("mended rings are sound")
+  }
+
+  sources = mended.outlines.map(outline => outline.source)
+  Repaired { shape: with_sources(assembled, sources), report: mended.report }
+}
+
+// Stops once it has more than `max_faults`.
+fn crossings_in(rings: [List<Point>], max_faults: Int?) -> List<Fault> {
+  var crossings = List<Fault>()
+  for junction in Sweep(screen_rings(rings).edges) {
+    for fault in faults_at(junction, rings) {
+      if fault is :crossing(_) | :corner_crossing(_) { crossings.push(fault) }
+    }
+
+    if max_faults is some(limit) and crossings.size > limit { break }
+  }
+
+  crossings
+}
+
+fn refusal(take faults: List<Fault>, max_faults: Int?) -> Invalid {
   found = faults.size
   if max_faults is some(limit) { faults.truncate(limit) }
-  fail Invalid { has_more: found > faults.size, faults }
+  Invalid { has_more: found > faults.size, faults }
 }

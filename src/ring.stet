@@ -53,6 +53,8 @@ pub fn normalized(source: Size, points: [Point], role: Role) -> Ring {
   Ring { source, twice_area: area.abs(), bounds: Bounds.around(corners), corners }
 }
 
+pub fn with_source(take ring: Ring, source: Size) -> Ring { Ring { ..ring, source } }
+
 // Says where a point lies in relation to this ring alone, whether it's a shell or a hole.
 pub fn Ring.locate(self, point: Point) -> Location {
   claim result == location_in(@corners, point)

@@ -3,7 +3,7 @@ import ./centroid { Moments }
 import ./exact_point { ExactPoint }
 import ./outline { Location, around, location_in, twice_area_of }
 import ./point { Point }
-import ./ring { Ring, normalized }
+import ./ring { Ring, normalized, with_source }
 
 // Stands for `shape.polygons[polygon].holes[hole]`.
 pub data HoleId { polygon: Size, hole: Size }
@@ -79,6 +79,17 @@ internal fn Shape.add_hole(edit self, source: Size, rings: [List<Point>], polygo
 spec fn Shape.gained(self, source: Int, rings: [List<Point>], before: Shape) -> Bool {
   (not before.is_part_of(rings) or @is_part_of(rings)) and every other: Int {
     @uses_of(other) == before.uses_of(other) + if other == source { 1 } else { 0 }
+  }
+}
+
+// Returns the same shape, where a ring whose source was i has `sources[i]`.
+pub fn with_sources(shape: Shape, sources: [Size]) -> Shape {
+  Shape {
+    polygons: shape.polygons.map(polygon => Polygon {
+      shell: with_source(polygon.shell, sources[polygon.shell.source]),
+      holes: polygon.holes.map(hole => with_source(hole, sources[hole.source])),
+      island_in: polygon.island_in,
+    }),
   }
 }
 
