@@ -17,7 +17,7 @@ test "rings are refused exactly when the model finds them unsound" (seed: Int) {
 }
 
 // Returns every corner, and some other points of the grid.
-fn probes(edit rng: random.Rng, grid: Grid, scene: [List<Point>]) -> List<Point> {
+pub fn probes(edit rng: random.Rng, grid: Grid, scene: [List<Point>]) -> List<Point> {
   others = List.filled_by(40, _ => {
     (x, y) = (rng.below(grid.size + 1), rng.below(grid.size + 1))
     grid.point(edit rng, x, y)
@@ -92,7 +92,7 @@ test "each polygon's own area, centroid and locations agree with the model" (see
   }
 }
 
-fn rings_of(shape: Shape) -> List<Ring> {
+pub fn rings_of(shape: Shape) -> List<Ring> {
   shape.polygons.flat_map(polygon => [polygon.shell] + polygon.holes)
 }
 
