@@ -1,8 +1,8 @@
 // Runs large and awkward inputs through the package, checks the answers, and prints the times. Most
 // of them would take quadratic time if edges or rings were compared in pairs.
 //
-// The argument is roughly how many corners each input has.
-import polygons { Edge, HoleId, Invalid, Location, Point, Shape }
+// The argument is roughly how many corners each input has, but for the district.
+import polygons { Edge, HoleId, Invalid, Location, Point, Repaired, Shape }
 import random
 
 fn at(x: Int, y: Int) -> Point { Point(i32(x), i32(y)) }
@@ -139,6 +139,71 @@ fn scribble(corners: Int) {
   confirm_crossings([ring], invalid)
 }
 
+fn timed_repair(name: Str, rings: [List<Point>]) -> Repaired {
+  start = Clock.monotonic()
+  repaired = polygons.repair(rings)
+  Console.print("{name}: {repaired.report.size} things removed in {Clock.monotonic() - start}")
+  repaired
+}
+
+// Every entry has to be a horizontal or vertical stretch of one of the input's edges.
+fn removed_length(rings: [List<Point>], repaired: Repaired) -> Int {
+  repaired.report.sum(discard => {
+    :stretch(stretch) = discard else panic("a ring was dropped")
+    confirm(is_from(rings, stretch.edge), "edge of a stretch")
+    (Int(stretch.to.x) - stretch.from.x) + (Int(stretch.to.y) - stretch.from.y)
+  })
+}
+
+// Leaves out the corners in the middle of horizontal and vertical sides.
+fn bends(corners: [Point]) -> List<Point> {
+  var bent = List<Point>()
+  for i, corner in corners {
+    (before, after) = (corners[(i - 1).floor_mod(corners.size)], corners[(i + 1) % corners.size])
+    if before.x != after.x and before.y != after.y { bent.push(corner) }
+  }
+
+  bent
+}
+
+// 500 by 500 adjoining parcels, with one missing.
+fn district() {
+  var rings = List.filled_by(500 * 500, i => square(20 * (i / 500), 20 * (i % 500), 20))
+  _ = rings.remove(501)
+  repaired = timed_repair("district", rings)
+  [polygon] = repaired.shape.polygons else panic("wrong count of polygons")
+  [hole] = polygon.holes else panic("wrong count of holes")
+  confirm(bends(polygon.shell.corners) == square(0, 0, 10_000), "shell of the district")
+  confirm(hole.corners == [at(20, 20), at(20, 40), at(40, 40), at(40, 20)], "hole in the district")
+  confirm(polygon.shell.source == 0 and hole.source == 1, "sources")
+  confirm(repaired.shape.twice_area() == 199_999_200, "area of the district")
+  confirm(repaired.shape.locate(at(100, 100)) is :inside, "location")
+  confirm(removed_length(rings, repaired) == 9_979_920, "length of the walls")
+}
+
+// Nested rectangles on one baseline. The count has to be even.
+fn arches(count: Int) {
+  var rings = List<List<Point>>()
+  for r in 1..=count { rings.push([at(-r, 0), at(r, 0), at(r, r), at(-r, r)]) }
+  repaired = timed_repair("arches", rings)
+  confirm(repaired.shape.polygons.size == count / 2, "count of arches")
+  confirm(repaired.shape.twice_area() == 2 * count * (count + 1), "area of the arches")
+  confirm(removed_length(rings, repaired) == count, "length of the gaps")
+}
+
+// One ring that goes out along a cut to each of its holes in turn, and comes back the same way.
+fn keyholes(count: Int) {
+  var ring = square(0, 0, 4 * count + 4) + [at(0, 0)]
+  for x in 2..4 * count by 4 {
+    ring.extend([at(x, 2), at(x, 4), at(x + 2, 4), at(x + 2, 3), at(x, 2)])
+  }
+
+  ring.push(at(2, 2))
+  shape = timed_repair("keyholes", [ring]).shape
+  confirm(shape.polygons.size == 1 and shape.polygons[0].holes.size == count, "count of keyholes")
+  confirm(shape.twice_area() == 2 * (4 * count + 4).pow(2) - 6 * count, "area around the keyholes")
+}
+
 fn time_queries(shape: Shape, border_point: fn(Int) -> Point) {
   start = Clock.monotonic()
   for i in 0..100 {
@@ -160,4 +225,7 @@ fn main() {
   fan(corners / 3)
   lattice((corners / 4).isqrt())  // This one has that many crossings instead.
   scribble(corners)
+  district()
+  arches(corners / 8 * 2)
+  keyholes(corners / 5)
 }

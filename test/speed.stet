@@ -1,4 +1,5 @@
-// Checks that the time `assemble` takes follows the number of corners and faults, and little else.
+// Checks that the time that `assemble` or `repair` takes follows the number of corners and faults,
+// and little else.
 //
 // Times are only compared with each other, so the speed of the machine doesn't matter.
 import polygons { Point }
@@ -6,18 +7,24 @@ import random { Rng }
 
 type Scene = List<List<Point>>
 
-fn count_faults(scene: Scene) -> Int {
-  _ = polygons.assemble(scene) catch invalid { return invalid.faults.size }
+type Call = assemble | repair
+
+fn count_faults(call: Call, scene: Scene) -> Int {
+  _ = match call {
+    :assemble => polygons.assemble(scene) catch invalid { return invalid.faults.size }
+    :repair => (polygons.repair(scene).shape) catch invalid { return invalid.faults.size }
+  }
+
   0
 }
 
 // Returns the seconds taken for each corner and fault. A quick scene is repeated, since on a busy
 // machine it would otherwise be the only kind to finish without being interrupted.
-fn pace_of(scene: Scene) -> F64 {
+fn pace_of(call: Call, scene: Scene) -> F64 {
   start = Clock.monotonic()
   var items = 0
   loop {
-    items += count_faults(scene) + scene.sum(ring => ring.size)
+    items += count_faults(call, scene) + scene.sum(ring => ring.size)
     elapsed = Clock.monotonic() - start
     if elapsed >= 50ms { return elapsed.float_seconds() / F64(items) }
   }
@@ -25,11 +32,11 @@ fn pace_of(scene: Scene) -> F64 {
 
 // The scenes take turns, and each one's best run counts, so that a burst of other work on the
 // machine doesn't fail the test.
-fn confirm_pace(name: Str, scene: Scene, easier: Scene, max_ratio: F64) {
+fn confirm_pace(call: Call, name: Str, scene: Scene, easier: Scene, max_ratio: F64) {
   var pace = F64.infinity(), easier_pace = F64.infinity()
   for _ in 0..3 {
-    pace = min(pace, pace_of(scene))
-    easier_pace = min(easier_pace, pace_of(easier))
+    pace = min(pace, pace_of(call, scene))
+    easier_pace = min(easier_pace, pace_of(call, easier))
   }
 
   ratio = pace / easier_pace
@@ -70,7 +77,7 @@ fn confirm_any_coordinates_are_quick() {
   for drawing in Drawing.all {
     for bits in 20..=32 by 4 {
       name = "a {drawing.name} with {bits} bits, against 16"
-      confirm_pace(name, drawn(drawing, bits), drawn(drawing, 16), 5.0)
+      confirm_pace(:assemble, name, drawn(drawing, bits), drawn(drawing, 16), 5.0)
     }
   }
 }
@@ -109,17 +116,17 @@ fn turned(scene: Scene, run: Int, rise: Int) -> Scene {
   scene.map(ring => ring.map(p => at(run * p.x - rise * p.y, rise * p.x + run * p.y)))
 }
 
-fn confirm_crowds_are_quick() {
+fn confirm_crowds_are_quick(call: Call) {
   for crowd in Crowd.all {
     for (run, rise) in [(1, 0), (0, 1), (3, -2)] {
-      name = "{crowd.name} along ({run}, {rise}), 2000 against 125"
+      name = "{call.name} {crowd.name} along ({run}, {rise}), 2000 against 125"
       large = turned(crowded(crowd, 2000), run, rise)
-      confirm_pace(name, large, turned(crowded(crowd, 125), run, rise), 5.0)
+      confirm_pace(call, name, large, turned(crowded(crowd, 125), run, rise), 5.0)
     }
   }
 }
 
 fn main() {
   confirm_any_coordinates_are_quick()
-  confirm_crowds_are_quick()
+  for call in Call.all { confirm_crowds_are_quick(call) }
 }
