@@ -74,7 +74,7 @@ pub fn assemble(rings: [List<Point>], max_faults: Int? = none) -> Shape fails In
 
   // Every fault is about the caller's own rings and edges, as the caller numbered them.
   claim if fails Invalid { faults: listed, .. } {
-    every fault in listed { fault.is_in(rings) }
+    every fault in listed { fault.is_in(rings) and fault is not :tangle(_) }
   }
 
   claim if fails Invalid { faults: listed, .. } { has_rings_first(listed) }
@@ -93,7 +93,7 @@ pub fn assemble(rings: [List<Point>], max_faults: Int? = none) -> Shape fails In
       _rest.copies_of(edge) <= if edge.is_in(rings) { 1 } else { 0 }
     }
 
-    invariant every fault in faults { fault.is_in(rings) }
+    invariant every fault in faults { fault.is_in(rings) and fault is not :tangle(_) }
     invariant has_rings_first(faults)
     invariant nesting.is_valid(rings)
     invariant every edge: Edge {
@@ -131,6 +131,22 @@ pub data Repaired { shape: Shape, report: List<Discard> }
 pub fn repair(rings: [List<Point>], max_faults: Int? = none) -> Repaired fails Invalid {
   require (max_faults else 1) >= 1
 
+  claim if succeeds { result.shape.has_real_lakes() }
+
+  // A refusal has only crossings of the caller's own edges, or else one tangle of their rings.
+  claim if fails Invalid { faults: listed, has_more } {
+    are_crossings_in(listed, rings)
+      or (listed.size == 1 and listed[0] is :tangle(found) and found.is_in(rings) and not has_more)
+  }
+
+  claim if fails Invalid { faults: listed, has_more } {
+    if max_faults is some(limit) {
+      listed.size == limit or (listed.size < limit and not has_more)
+    } else {
+      not has_more
+    }
+  }
+
   crossings = crossings_in(rings, max_faults)
   if not crossings.is_empty() { fail refusal(crossings, max_faults) }
 
@@ -143,10 +159,24 @@ pub fn repair(rings: [List<Point>], max_faults: Int? = none) -> Repaired fails I
   Repaired { shape: with_sources(assembled, sources), report: mended.report }
 }
 
+spec fn are_crossings_in(faults: [Fault], rings: [List<Point>]) -> Bool {
+  every fault in faults {
+    fault is :crossing(_) | :corner_crossing(_) and fault.is_in(rings)
+  }
+}
+
 // Stops once it has more than `max_faults`.
 fn crossings_in(rings: [List<Point>], max_faults: Int?) -> List<Fault> {
+  claim are_crossings_in(result, rings)
+
   var crossings = List<Fault>()
   for junction in Sweep(screen_rings(rings).edges) {
+    invariant every edge: Edge {
+      _rest.copies_of(edge) <= if edge.is_in(rings) { 1 } else { 0 }
+    }
+
+    invariant are_crossings_in(crossings, rings)
+
     for fault in faults_at(junction, rings) {
       if fault is :crossing(_) | :corner_crossing(_) { crossings.push(fault) }
     }

@@ -14,6 +14,8 @@ pub data Cover { ring: Size, sides: List<Stroke>, twice_area: i128 }
 
 // Returns none if the ring covers nothing.
 pub fn cover_of(ring: Size, rings: [List<Point>]) -> Cover? fails Tangle {
+  claim if fails Tangle(tangle) { tangle.is_in(rings) }
+
   var sides = overlay(edges_of(ring, rings[ring]).map(Stroke.of))
   sides.retain(side => side.weight != 0)
 
@@ -56,6 +58,8 @@ pub fn Cover.outline(self) -> List<(Point, Point)> {
 // odd number of them have, and to 0 elsewhere.
 pub fn alternating_sides(take covers: List<Cover>, rings: [List<Point>]) -> List<Stroke>
     fails Tangle {
+  claim if fails Tangle(tangle) { tangle.is_in(rings) }
+
   covers.sort_by(cover => -cover.twice_area)
   depths = depths_of(covers.map(cover => cover.sides)) catch clash {
     fail tangle_of(covers[clash.first].ring, covers[clash.second].ring, clash.at, rings)
@@ -73,6 +77,8 @@ pub fn alternating_sides(take covers: List<Cover>, rings: [List<Point>]) -> List
 // A tangle is marked where it was found, if that's on both rings. Otherwise it's marked where they
 // first meet. They do meet, or each would be wholly inside or outside the other's cover.
 fn tangle_of(a: Size, b: Size, found_at: Point, rings: [List<Point>]) -> Tangle {
+  claim result.is_in(rings)
+
   (ours, theirs) = (edges_of(a, rings[a]), edges_of(b, rings[b]))
   at = if is_on_both(found_at, ours, theirs) { found_at } else { first_meeting(ours + theirs) }
   if not is_on_both(at, ours, theirs) { panic("a tangle's point is on its rings") }

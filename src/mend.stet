@@ -10,6 +10,8 @@ import ./trace { Traced, trace_rings }
 pub data Mended { outlines: List<Traced>, report: List<Discard> }
 
 pub fn mend(rings: [List<Point>]) -> Mended fails Tangle {
+  claim if fails Tangle(tangle) { tangle.is_in(rings) }
+
   Sifted { kept, dropped } = sift(rings)
   var strokes = edge_strokes(kept, dropped, rings)
   strokes.append(alternating_sides(kept, rings))
@@ -21,6 +23,8 @@ pub fn mend(rings: [List<Point>]) -> Mended fails Tangle {
 data Sifted { kept: List<Cover>, dropped: List<Discard> }
 
 fn sift(rings: [List<Point>]) -> Sifted fails Tangle {
+  claim if fails Tangle(tangle) { tangle.is_in(rings) }
+
   var kept = List<Cover>(), dropped = List<Discard>(), originals = Map<List<(Point, Point)>, Size>()
   for ring, points in rings {
     cover = cover_of(ring, rings) else {

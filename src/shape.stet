@@ -84,6 +84,8 @@ spec fn Shape.gained(self, source: Int, rings: [List<Point>], before: Shape) -> 
 
 // Returns the same shape, where a ring whose source was i has `sources[i]`.
 pub fn with_sources(shape: Shape, sources: [Size]) -> Shape {
+  claim if shape.has_real_lakes() { result.has_real_lakes() }
+
   Shape {
     polygons: shape.polygons.map(polygon => Polygon {
       shell: with_source(polygon.shell, sources[polygon.shell.source]),
