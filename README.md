@@ -1,6 +1,6 @@
 # polygons
 
-A Stet package of checked polygons with holes, on integer coordinates. Give it rings in any order and direction. It drops repeated corners, works out which rings are shells, holes and islands, and returns polygons that report their area, their centroid and where a point lies. If the rings are unsound, it says what's wrong and where. Every decision is made in exact arithmetic, for any `i32` coordinates.
+A Stet package of checked polygons with holes, on integer coordinates. Give it rings in any order and direction. It drops repeated corners, works out which rings are shells, holes and islands, and returns polygons that report their area, their centroid and where a point lies. If the rings are unsound, it says what's wrong and where, and `repair` can mend those that are only doubled up. Every decision is made in exact arithmetic, for any `i32` coordinates.
 
 ## Using it
 Add the package to your project with `stet add DIR local/polygons`, where DIR is this folder.
@@ -38,6 +38,43 @@ demo/main.stet is a longer example. Build it with `stet build demo/main.stet -o 
 
 With y pointing up, shells run counterclockwise and holes clockwise. Different rings may touch at single points.
 
+## Repairing
+`assemble` refuses spikes, keyhole cuts, repeated rings and shared walls. `repair` takes the same arguments and removes them. It returns the usual `Shape`, and a report of what it threw away.
+
+```stet
+import local/polygons { Point }
+
+fn main() {
+  west: List<Point> = [Point(0, 0), Point(4, 2), Point(0, 4)]
+  east: List<Point> = [Point(0, 4), Point(4, 2), Point(4, 6)]
+
+  repaired = polygons.repair([west, east, west], max_faults: 100) catch invalid {
+    for fault in invalid.faults { Console.print("{fault}") }
+    return
+  }
+
+  Console.print("{repaired.shape.polygons[0].shell.corners}")  // [(0, 0), (4, 2), (4, 6), (0, 4)]
+  Console.print("{repaired.report.size}")  // 2
+  Console.print("{repaired.report[0]}")  // ring 2 copies ring 0
+}
+```
+
+A ring *covers* the area that it winds around, in either direction, once or several times. One that covers nothing is dropped, and so is one that covers exactly what an earlier ring does. The shape is the area that an odd number of the kept rings cover, so neighbors merge, and a hole along its shell's side becomes a notch.
+
+**A ring that exactly fills a hole's ring counts as its copy.** It's dropped, and the hole stays empty. To fill a hole, leave out both rings.
+
+Each polygon is one connected piece, and no ring touches itself. Every corner is one of yours, and some may be in the middle of a straight side. A ring's `source` is the first kept ring that runs along some stretch of it, so several may have the same one.
+
+The report is a list of `Discard`s: the dropped rings in input order, and then the stretches from left to right. Like a fault, each prints as a sentence and has an `at()`.
+
+| Discard | What was thrown away |
+|-|-|
+| `covers_nothing` | A ring that winds around no area. |
+| `copied_ring` | A ring that covers the same as `original`, which was kept. |
+| `stretch` | The part of a kept ring's `edge` between `from` and `to`, which is no longer border. |
+
+`repair` refuses with the crossings and corner crossings that `assemble` would list, and `max_faults` counts only those. If there are none, it refuses only a `tangle`, and lists just one.
+
 ## Faults
 A fault prints as a sentence, and its `at()` is a place to mark on a drawing. It numbers rings and edges from 0, as they are in your lists.
 
@@ -51,16 +88,19 @@ A fault prints as a sentence, and its `at()` is a place to mark on a drawing. It
 | `self_touch` | A ring touches itself without crossing. |
 | `duplicate_ring` | A ring repeats an earlier one, perhaps backward or from another corner. |
 | `too_few_corners` | A ring has fewer than three corners. |
+| `tangle` | Only from `repair`. A ring winds around two parts of its cover in opposite directions, or different numbers of times. Or two rings share some area, and each covers some that the other doesn't. |
 
 ## Speed
 `assemble` takes about (n + k) log n steps, for n corners and k pairs of edges that cross, however many touch or overlap. A million corners took about half a second, and a million crossings under two seconds, in about 200 MB. A scribble can cross itself about n² times, so pass `max_faults`, which has to be at least 1, for input that you don't trust. `invalid.has_more` then says whether the list was cut short.
+
+`repair` grows in the same way, and takes several times as long. 250,000 adjoining parcels took about 2 seconds and 400 MB, and 50,000 nested rectangles on one baseline under a second.
 
 `locate` has no index. It looks at each ring's bounding box, and at every edge of the rings whose boxes hold the point, which took about 6 ms for a million edges.
 
 ## What's proved
 These hold for every call that returns or fails. They don't say which input is accepted, or that a call ends without a panic.
 
-**When rings are accepted**
+**When `assemble` accepts rings**
 - Each of your rings comes back exactly once, as a shell or a hole, and no other ring does. It has the same edges as the list at its `source`, apart from those of no length.
 - A ring's `twice_area` is exactly what the shoelace formula gives for that list, and its `locate` follows the even-odd rule for it. Reversing the list, starting it at another corner or repeating a corner changes neither.
 - A ring starts at its least corner, and never has the same corner twice in a row. No shell runs clockwise, and no hole counterclockwise.
@@ -70,12 +110,16 @@ These hold for every call that returns or fails. They don't say which input is a
 - `island_in` names a hole that exists, in an earlier polygon. That it's the right one is only tested.
 - Every one of your edges went through the check for faults at its left end, and none was found there. That the check finds all that's wrong is only tested.
 
-**When they're refused**
+**When it refuses them**
 - A fault that names edges names two different ones of yours, with your ring and edge numbers, in input order. Those of a `self_touch` are in the same ring.
 - The edges of a `crossing` aren't parallel, and its point is strictly between the ends of both.
 - The edges of an `overlap` both contain its stretch, which has some length and ends where they part.
 - A `duplicate_ring` has the same edges as the earlier ring that it names. A `too_few_corners` ring has the same edges as the fewer than three corners that it lists. These two kinds come first, in input order.
-- There are at most `max_faults` faults, and `has_more` is only true if there are that many.
+- There are at most `max_faults` faults, and `has_more` is only true if there are that many. None is a tangle.
+
+**For `repair`**
+- A refusal has only crossings and corner crossings, or else one tangle. What's said above of a fault's edges, of a `crossing` and of `max_faults` holds for these too. A tangle names your own rings, in input order.
+- The shape's rings start at their least corners, no shell runs clockwise or hole counterclockwise, and `island_in` names a hole that exists. Its area and locations follow from its own rings, as above. That those are the right rings is only tested.
 
 ## What's only tested or checked
 These are compared with a slow model, on random rings from crowded little grids and from the whole range of coordinates, and on deep stacks of edges. Tall scenes, with over 256 edges on the sweep line, are compared too, for their nesting, order, locations and faults.
@@ -86,6 +130,11 @@ These are compared with a slow model, on random rings from crowded little grids 
 - The strands of a `corner_crossing` do cross, and those of a `self_touch` don't.
 - `max_faults` keeps the first faults, and `has_more` is true exactly when there are others.
 
-test/large.stet runs six inputs of about 200,000 corners or crossings, whose answers are known or can be checked one by one. test/speed.stet compares times, to check that neither large coordinates nor crowds of touching or overlapping edges make each corner and fault much slower.
+`repair` is compared with another slow model, which counts windings beside every piece of every edge, on random rings with spikes, cuts, extra laps, copies and shared walls.
+- It refuses just what it should, and a tangle's rings really are tangled.
+- The border, the inside, the sources and the report are right, and each polygon is connected.
+- Redrawing the rings changes neither whether they're accepted nor any corner. Sound rings come back as `assemble` gives them, unless they cut a polygon apart, and a second repair changes nothing.
 
-That a `corner_crossing` or a `self_touch` is on both of its edges is checked whenever one is made, and so is that a refusal has a fault. Overflow is checked at run time too, and would take billions of corners.
+test/large.stet assembles six inputs of about 200,000 corners or crossings, and repairs three of up to a million corners. Their answers are known or can be checked one by one. test/speed.stet compares times, to check that neither large coordinates nor crowds of touching or overlapping edges make each corner and fault much slower.
+
+That a `corner_crossing` or a `self_touch` is on both of its edges is checked whenever one is made, and so is that a refusal has a fault. Every repair checks that `assemble` accepts its rings, that each stretch has some length and is on its edge, and that a tangle's point is on its rings. Overflow is checked at run time too, and would take billions of corners.
