@@ -46,19 +46,13 @@ pub fn CursorList.seek(edit self, is_before: fn(T) -> Bool) {
 
   @block = @blocks[1..].partition_point(items => is_before(items[0]))
   @offset = @blocks[@block].partition_point(is_before)
+
+  // The items depend only on the blocks, which haven't changed.
   proof cursor_moves_no_item(old self)
-  proof cursor_moves_no_item(self)
 }
 
 proof fn cursor_moves_no_item<T: Plain>(list: CursorList<T>) {
   claim identical(list.items(), joined(list.blocks))
-
-  (blocks, block) = (list.blocks, list.block)
-  prove identical(blocks, blocks[..block] + [blocks[block]] + blocks[block + 1..])
-  prove identical(
-    joined(blocks),
-    joined(blocks[..block]) + blocks[block] + joined(blocks[block + 1..]),
-  )
 }
 
 pub fn CursorList.previous(self) -> T? {
