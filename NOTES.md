@@ -1,8 +1,9 @@
 # Notes
 
 ## Open questions about the spec
-- **Should repair refuse a scrap or a spike that passes through an outline?** It refuses just the crossings that assembling lists. So a spike that passes through the middle of an edge is refused, but one with a corner at that point is removed, and so is a ring of two corners wherever it lies. No area crosses another in any of these.
-- **Is a tangle's "point on each named outline" one point or two?** It's one, as in the ticket's case 7, since two tangled rings always meet. They may only meet on a cut or a spike, so those count as outline.
+- **What should scaling do when rounding spoils the outlines?** The ticket only names one reason to fail. But rounding can also close a gap, make edges cross, or move a hole out of its shell. No usual shape then has the rings that the ticket asks for, so scaling fails. It doesn't repair them, which would merge or drop rings that have to be kept.
+- **Should a sliver that rounds flat be left out?** It's only left out if fewer than three corners remain once neighbors merge. With three in a line, or four that go back and forth between two points, it overlaps itself, and the whole call fails.
+- **Is a hole that lands in another shell still "the hole that it was"?** I took it not to be, so scaling fails. The same goes for an island that lands in another hole, even if its own was left out.
 
 ## Rules that must always hold
 1. Reordering my rings, reversing them, starting them at another corner or repeating a corner never changes whether they're accepted, the area, or where any point lies.
@@ -13,6 +14,9 @@
 6. After assembling, every ring comes back once: as a counterclockwise shell, or as a clockwise hole of the shell directly around it.
 7. Repair never moves an outline. A point on none of my edges is inside exactly when an odd number of kept rings cover it.
 8. Assembling accepts the repaired rings, with the same area and locations. Repairing them again gives the same rings and an empty report.
+9. Every corner of a scaled shape is a corner of the original, multiplied exactly and rounded to the nearest whole number, with a half going to the even side.
+10. Scaling by a whole number k, where the corners stay in range, multiplies twice the area by exactly k times k. Scaling that by 1/k gives back the original rings, with their sources.
+11. A scaled shape is as sound as an assembled one. Each ring keeps its source, and stays the shell, hole or island that it was.
 
 ## Other rules
 - A coordinate is an `i32`, over its whole range.
@@ -30,11 +34,21 @@ Assembling:
 - Where several edges are stacked, each is named in an overlap, and every stretch that two of them share is within one, but not every pair is listed. An edge that crosses the stack is named with any one of them.
 
 Repair:
-- If assembling would list crossings or corner crossings, repair refuses with those alone, in the same order, and `max_faults` counts only them.
+- If assembling would list crossings or corner crossings, repair refuses with those alone, in the same order, and `max_faults` counts only them. So a spike that passes through the middle of an edge is refused, but one with a corner at that point is removed, and so is a ring of two corners wherever it lies.
 - Otherwise it refuses a tangle, and nothing else. It lists just one, with `has_more` false, so mending it can uncover another. A ring that's tangled with itself comes before any pair.
+- A tangle has one point, which is on each ring that it names. Cuts and spikes count as part of a ring.
 - A ring that covers nothing is dropped, and so is one that covers exactly what an earlier ring does. The shape is what an odd number of the rest cover.
 - Each polygon is one connected piece, and no ring touches itself. Sound rings come back as assembling gives them, unless they cut a polygon apart.
 - Every corner is one of mine. One in the middle of a straight side stays if an edge along that side ends there. A dropped copy's edges count too, so that it doesn't matter which copy came first.
 - A ring's source is the first kept ring that runs along some stretch of it, even with a spike or a cut.
 - The report lists the dropped rings in input order, and then the stretches of kept rings' edges that aren't border, by their left ends and then their right. No two overlap, and each names an edge of a kept ring that contains it.
 - A dropped ring is marked at its first point, so an empty one has no place. A stretch is marked at its left end.
+
+Scaling:
+- The numerator and the denominator are each from 1 to 2,147,483,647. Anything else is the caller's bug, and panics.
+- Neighboring corners that land on the same point become one, and a ring that's left with fewer than three is left out. A corner in the middle of a straight side stays.
+- Order, first corners and direction follow the new corners, so a thin ring that rounding turns over is kept. Rings may come to touch at single points, even if that cuts a repaired polygon in two.
+- A failure gives one reason, with a corner of the original and the source of a ring that has it. It's the first of these that applies:
+  1. Corners would be out of range once they're rounded. It gives the least of them.
+  2. Assembling would refuse the rings that are left. It names the one or two rings of the first fault. The corner is whichever end of that fault's edges lands nearest to it, or a repeated ring's first.
+  3. A ring would no longer be directly inside the same ring, or outside them all. It gives that ring's first corner.
