@@ -8,6 +8,9 @@ import ./ring { Ring, normalized, with_source }
 // Stands for `shape.polygons[polygon].holes[hole]`.
 pub data HoleId { polygon: Size, hole: Size }
 
+// Stands for a polygon's shell, or for a hole. Unlike a source, no two rings share one.
+pub type RingId = shell(Size) | hole(HoleId)
+
 // What's inside a shell, apart from the holes directly inside it. An island in one of those holes
 // is another Polygon.
 pub type Polygon {
@@ -92,6 +95,32 @@ pub fn with_sources(shape: Shape, sources: [Size]) -> Shape {
       holes: polygon.holes.map(hole => with_source(hole, sources[hole.source])),
       island_in: polygon.island_in,
     }),
+  }
+}
+
+// Each ring comes after those that surround it.
+internal fn Shape.ring_ids(self) -> List<RingId> {
+  var ids = List<RingId>()
+  for polygon in 0..@polygons.size {
+    ids.push(:shell(polygon))
+    for hole in 0..@polygons[polygon].holes.size { ids.push(:hole(HoleId { polygon, hole })) }
+  }
+
+  ids
+}
+
+internal fn Shape.ring(self, id: RingId) -> read Ring {
+  match id {
+    :shell(polygon) => @polygons[polygon].shell
+    :hole(HoleId { polygon, hole }) => @polygons[polygon].holes[hole]
+  }
+}
+
+// Returns the ring directly around another: a hole's shell, or an island's hole.
+internal fn Shape.ring_around(self, id: RingId) -> RingId? {
+  match id {
+    :shell(polygon) => :hole(try @polygons[polygon].island_in)
+    :hole(hole) => :shell(hole.polygon)
   }
 }
 
