@@ -2,7 +2,8 @@
 //
 // `assemble` takes rings in any order and direction. It returns polygons that report their area and
 // centroid and where a point lies, or fails with a list of located faults. `repair` does the same
-// for outlines that are doubled up, and reports what it threw away.
+// for outlines that are doubled up, and reports what it threw away. `scale` converts a shape to
+// other units.
 
 pub module
 
@@ -14,11 +15,14 @@ import ./src/mend { mend }
 import ./src/nesting { Nesting }
 import ./src/outline
 import ./src/point
+import ./src/ratio { Ratio }
 import ./src/report
 import ./src/ring
+import ./src/scaling { Draft, collision_of, draft_of, first_misplaced, sources_of }
 import ./src/screen { Screened, screen_rings }
 import ./src/shape { with_sources }
 import ./src/sweep { Sweep }
+import ./src/unscalable
 
 pub type Point = point.Point
 pub type ExactPoint = exact_point.ExactPoint
@@ -42,6 +46,10 @@ pub type Discard = report.Discard
 pub type EmptyCover = report.EmptyCover
 pub type CopiedRing = report.CopiedRing
 pub type Stretch = report.Stretch
+
+pub type Unscalable = unscalable.Unscalable
+pub type RingCorner = unscalable.RingCorner
+pub type Collision = unscalable.Collision
 
 // Why rings were refused. The faults of whole rings come first, and then the rest from left to
 // right. `has_more` is true if `max_faults` cut the list short.
@@ -157,6 +165,24 @@ pub fn repair(rings: [List<Point>], max_faults: Int? = none) -> Repaired fails I
 
   sources = mended.outlines.map(outline => outline.source)
   Repaired { shape: with_sources(assembled, sources), report: mended.report }
+}
+
+// Multiplies each coordinate by a fraction, and rounds it, with a half going to the even side.
+// Neighboring corners that land together become one, and a ring that's left with fewer than three
+// is left out.
+//
+// It fails if a corner would be out of range, or if rounding would make the other rings unsound or
+// change how they're nested.
+pub fn scale(shape: Shape, numerator: Int, denominator: Int) -> Shape fails Unscalable {
+  require 1 <= numerator <= i32.max_value(), 1 <= denominator <= i32.max_value()
+
+  Draft { rings, origins } = draft_of(shape, Ratio { numerator, denominator })
+  assembled = assemble(rings, max_faults: 1) catch invalid {
+    fail :collision(collision_of(invalid.faults[0], shape, origins))
+  }
+
+  if first_misplaced(assembled, shape, origins) is some(ring) { fail :misplaced(ring) }
+  with_sources(assembled, sources_of(shape, origins))
 }
 
 spec fn are_crossings_in(faults: [Fault], rings: [List<Point>]) -> Bool {

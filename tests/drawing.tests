@@ -1,5 +1,5 @@
 // Short ways to write rings in tests.
-import polygons { Point }
+import polygons { Point, Ring, Shape }
 
 // Reads rings such as "0,0 4,0 0,4 | 1,1 2,1 1,2".
 pub fn drawn(text: Str) -> List<List<Point>> {
@@ -10,6 +10,19 @@ pub fn drawn(text: Str) -> List<List<Point>> {
 }
 
 fn coordinate(text: Str) -> i32 { i32(text.to_int() else panic("a drawing has a bad number")) }
+
+pub fn box(left: Int, bottom: Int, right: Int, top: Int) -> Text {
+  "{left},{bottom} {right},{bottom} {right},{top} {left},{top}"
+}
+
+fn ring_text(ring: Ring) -> Text {
+  "{ring.source}: {ring.corners.map(corner => "{corner.x},{corner.y}").join(" ")}"
+}
+
+// Lists each polygon's shell and then its holes, each after its source.
+pub fn layout_of(shape: Shape) -> List<Text> {
+  shape.polygons.map(polygon => ([polygon.shell] + polygon.holes).map(ring_text).join(" | "))
+}
 
 // Returns no faults if the rings are accepted.
 pub fn faults_of(rings: [List<Point>]) -> List<polygons.Fault> {

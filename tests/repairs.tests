@@ -1,21 +1,10 @@
 // Repairs of outlines whose answers are known.
-import polygons { HoleId, Invalid, Point, Repaired, Ring }
-import ./drawing { drawn }
+import polygons { HoleId, Invalid, Point, Repaired }
+import ./drawing { box, drawn, layout_of }
 
 fn repaired(text: Str) -> Repaired { polygons.repair(drawn(text)) }
 
-fn box(left: Int, bottom: Int, right: Int, top: Int) -> Text {
-  "{left},{bottom} {right},{bottom} {right},{top} {left},{top}"
-}
-
-fn ring_text(ring: Ring) -> Text {
-  "{ring.source}: {ring.corners.map(corner => "{corner.x},{corner.y}").join(" ")}"
-}
-
-// Lists each polygon's shell and then its holes, each after its source.
-fn Repaired.layout(self) -> List<Text> {
-  @shape.polygons.map(polygon => ([polygon.shell] + polygon.holes).map(ring_text).join(" | "))
-}
+fn Repaired.layout(self) -> List<Text> { layout_of(@shape) }
 
 fn Repaired.lines(self) -> List<Text> { @report.map(discard => discard.text()) }
 
