@@ -1,5 +1,7 @@
 // Scalings whose answers are known.
-import polygons { HoleId, Point, RingCorner, Shape, Unscalable }
+import polygons { Collision, HoleId, Point, RingCorner, Shape, Unscalable }
+import sim
+import tasks
 import ./drawing { box, drawn, layout_of }
 
 fn scaled(text: Str, numerator: Int, denominator: Int) -> Shape {
@@ -87,4 +89,87 @@ test "a hole that jumps out of its shell is misplaced" {
   reason = refusal("0,6 1000,106 0,106 | 10,14 20,14 120,24", 1, 10)
   expect reason.text() == "rounding would change which ring surrounds ring 1 at (10, 14)"
   expect reason.at().to_point() == Point(10, 14)
+}
+
+test "the corner that's out of range is the least of all the rings'" {
+  far: i32 = 2_000_000_000
+  rings = "0,0 {far},0 0,9 | 5,20 9,20 7,{far} | 6,-20 9,-20 7,{-far}"
+  expect refusal(rings, 2, 1) == :out_of_range(RingCorner { source: 2, corner: Point(7, -far) })
+}
+
+fn collision_in_tenths(text: Str) -> Text {
+  :collision(Collision { source, corner, other }) = refusal(text, 1, 10) else return "no collision"
+  if other is some(second) { "{source} and {second} at {corner}" } else { "{source} at {corner}" }
+}
+
+test collision_in_tenths {
+  // A sliver goes flat, and another goes back and forth between two points.
+  "0,0 100,0 50,3"                                => "0 at (0, 0)"
+  "0,0 100,0 3,2 100,4 0,4"                       => "0 at (0, 0)"
+  // A notch reaches the far side.
+  "0,0 100,0 100,50 51,3 0,50"                    => "0 at (51, 3)"
+  // A hole becomes a copy of its shell.
+  "0,0 100,0 100,100 0,100 | 2,2 98,2 98,98 2,98" => "1 and 0 at (2, 2)"
+  // A corner that touched an edge is pushed through it. The speck doesn't shift the numbers.
+  "-9,-9 -8,-9 -9,-8 | 0,0 1000,100 0,100 | 460,46 400,-900 500,-900" => "2 and 1 at (460, 46)"
+  // The edges cross far from any corner, and the one that was pushed through is named.
+  "0,4 10000,14 0,900 | 3000,6 9000,4 9000,-10"   => "1 and 0 at (3000, 6)"
+}
+
+test "rings may come to touch at a point" {
+  shape =
+    scaled("{box(0, 0, 100, 100)} | 3,50 50,30 97,50 50,70 | {box(102, 102, 120, 120)}", 1, 10)
+  expect layout_of(shape)
+    == ["0: {box(0, 0, 10, 10)} | 1: 0,5 5,7 10,5 5,3", "2: {box(10, 10, 12, 12)}"]
+}
+
+test "a thin ring that rounding turns over is directed again" {
+  expect layout_of(scaled("0,0 1000,100 440,45", 1, 10)) == ["0: 0,0 44,4 100,10"]
+  expect layout_of(scaled("{box(-50, -50, 1050, 150)} | 0,0 1000,100 440,45", 1, 10))
+    == ["0: {box(-5, -5, 105, 15)} | 1: 0,0 100,10 44,4"]
+}
+
+// Each of these is around the next. In tenths, the first two have two corners, and the last three.
+const outer_strip = "-4,-4 4,-4 104,96 104,104 96,104 -4,4"
+const inner_strip = "-3,-3 3,-3 103,97 103,103 97,103 -3,3"
+const splinter = "22,22 56,54 82,82"
+
+test "a ring can't outlast the ring around it" {
+  misplaced: Unscalable = :misplaced(RingCorner { source: 0, corner: Point(22, 22) })
+  expect layout_of(scaled(splinter, 1, 10)) == ["0: 2,2 6,5 8,8"]
+
+  // A hole would become a shell, and an island a hole, a plain shell or another hole's island.
+  (land, lake) = (box(-90, -90, 190, 190), box(-50, -50, 150, 150))
+  expect refusal("{splinter} | {inner_strip}", 1, 10) == misplaced
+  expect refusal("{splinter} | {inner_strip} | {land}", 1, 10) == misplaced
+  expect refusal("{splinter} | {inner_strip} | {outer_strip}", 1, 10) == misplaced
+  expect refusal("{splinter} | {inner_strip} | {outer_strip} | {lake} | {land}", 1, 10) == misplaced
+}
+
+test "a shell that jumps into another is misplaced" {
+  expect refusal("0,4 1000,104 0,104 | 80,6 90,6 190,16", 1, 10)
+    == :misplaced(RingCorner { source: 1, corner: Point(80, 6) })
+}
+
+test "repaired rings that share a source stay apart" {
+  keyhole = polygons.repair(
+    drawn("0,0 100,0 100,100 0,100 0,50 3,50 3,70 70,70 70,30 3,30 3,50 0,50")
+  ).shape
+  expect layout_of(polygons.scale(keyhole, 1, 3))
+    == ["0: 0,0 33,0 33,33 0,33 0,17 | 0: 1,10 1,17 1,23 23,23 23,10"]
+  expect polygons.scale(keyhole, 1, 10) fails :collision(Collision {
+    source: 0,
+    other: some(0),
+    ..,
+  })
+}
+
+test "a numerator or a denominator that's out of range panics" {
+  sim.allow_panics(1)
+  bad = each(0, -1, 2_147_483_648)
+  (numerator, denominator) = each((bad, 1), (1, bad), (bad, bad))
+  empty = polygons.assemble([])
+  expect tasks.isolated(
+    () => polygons.scale(empty, numerator, denominator).twice_area()
+  ) fails tasks.StopReport { .. }
 }
