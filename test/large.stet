@@ -1,8 +1,8 @@
 // Runs large and awkward inputs through the package, checks the answers, and prints the times. Most
 // of them would take quadratic time if edges or rings were compared in pairs.
 //
-// The argument is roughly how many corners each input has, but for the district.
-import polygons { Edge, HoleId, Invalid, Location, Point, Repaired, Shape }
+// The argument is roughly how many corners each input has, but for the district and the tiles.
+import polygons { Edge, HoleId, Invalid, Location, Point, Repaired, Shape, Unscalable }
 import random
 
 fn at(x: Int, y: Int) -> Point { Point(i32(x), i32(y)) }
@@ -204,6 +204,41 @@ fn keyholes(count: Int) {
   confirm(shape.twice_area() == 2 * (4 * count + 4).pow(2) - 6 * count, "area around the keyholes")
 }
 
+fn timed_scale(name: Str, shape: Shape, numerator: Int, denominator: Int) -> Shape {
+  start = Clock.monotonic()
+  scaled = polygons.scale(shape, numerator, denominator) catch reason {
+    Console.print("  {name}: refused in {Clock.monotonic() - start}")
+    fail reason
+  }
+
+  Console.print("  {name}: {scaled.polygons.size} polygons in {Clock.monotonic() - start}")
+  scaled
+}
+
+fn scale_refusal(name: Str, shape: Shape, numerator: Int, denominator: Int) -> Unscalable {
+  _ = timed_scale(name, shape, numerator, denominator) catch reason { return reason }
+  panic("the shape was {name}")
+}
+
+// 500 by 500 square tiles, with narrow gaps between them.
+fn tiles() {
+  rings = List.filled_by(500 * 500, i => square(20 * (i / 500) + 1, 20 * (i % 500) + 1, 18))
+  shape = timed("tiles", rings)
+  enlarged = timed_scale("enlarged", shape, 200_000, 1)
+  confirm(enlarged.twice_area() == shape.twice_area() * 200_000 * 200_000, "area of large tiles")
+
+  restored = timed_scale("restored", enlarged, 1, 200_000)
+  confirm(restored.polygons.size == rings.size, "count of tiles")
+  for index, polygon in restored.polygons {
+    confirm(polygon.shell.source == index and polygon.shell.corners == rings[index], "tile")
+  }
+
+  confirm(timed_scale("shrunk away", shape, 1, 100_000).polygons.is_empty(), "count of specks")
+  confirm(scale_refusal("run together", shape, 1, 10) is :collision(_), "reason")
+  too_far = scale_refusal("enlarged too far", shape, 300_000, 1)
+  confirm(too_far is :out_of_range(_) and too_far.at().to_point() == at(1, 7159), "least corner")
+}
+
 fn time_queries(shape: Shape, border_point: fn(Int) -> Point) {
   start = Clock.monotonic()
   for i in 0..100 {
@@ -228,4 +263,5 @@ fn main() {
   district()
   arches(corners / 8 * 2)
   keyholes(corners / 5)
+  tiles()
 }

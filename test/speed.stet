@@ -1,8 +1,8 @@
 // Checks that the time that `assemble` or `repair` takes follows the number of corners and faults,
-// and little else.
+// and little else, and that `scale` keeps up with `assemble`.
 //
 // Times are only compared with each other, so the speed of the machine doesn't matter.
-import polygons { Point }
+import polygons { Point, Shape }
 import random { Rng }
 
 type Scene = List<List<Point>>
@@ -18,25 +18,34 @@ fn count_faults(call: Call, scene: Scene) -> Int {
   0
 }
 
-// Returns the seconds taken for each corner and fault. A quick scene is repeated, since on a busy
-// machine it would otherwise be the only kind to finish without being interrupted.
-fn pace_of(call: Call, scene: Scene) -> F64 {
+fn count_items(call: Call, scene: Scene) -> Int {
+  count_faults(call, scene) + scene.sum(ring => ring.size)
+}
+
+// Returns the seconds taken for each corner and fault that `work` counts. A quick scene is
+// repeated, since on a busy machine it would otherwise be the only kind to finish without being
+// interrupted.
+fn pace_of(work: fn() -> Int) -> F64 {
   start = Clock.monotonic()
   var items = 0
   loop {
-    items += count_faults(call, scene) + scene.sum(ring => ring.size)
+    items += work()
     elapsed = Clock.monotonic() - start
     if elapsed >= 50ms { return elapsed.float_seconds() / F64(items) }
   }
 }
 
+fn confirm_pace(call: Call, name: Str, scene: Scene, easier: Scene, max_ratio: F64) {
+  confirm_ratio(name, max_ratio, () => count_items(call, scene), () => count_items(call, easier))
+}
+
 // The scenes take turns, and each one's best run counts, so that a burst of other work on the
 // machine doesn't fail the test.
-fn confirm_pace(call: Call, name: Str, scene: Scene, easier: Scene, max_ratio: F64) {
+fn confirm_ratio(name: Str, max_ratio: F64, work: fn() -> Int, easier: fn() -> Int) {
   var pace = F64.infinity(), easier_pace = F64.infinity()
   for _ in 0..3 {
-    pace = min(pace, pace_of(call, scene))
-    easier_pace = min(easier_pace, pace_of(call, easier))
+    pace = min(pace, pace_of(work))
+    easier_pace = min(easier_pace, pace_of(easier))
   }
 
   ratio = pace / easier_pace
@@ -126,7 +135,32 @@ fn confirm_crowds_are_quick(call: Call) {
   }
 }
 
+// Parallel slivers of different lengths. Scaled by 1/100,000, most of them would cross each other.
+fn bundle(count: Size) -> Scene {
+  List.filled_by(count, i => {
+    (x, y) = (100_000 * (i + 1), 61_803 * (i + 1))
+    [at(-x, 2 * i - y), at(x, 2 * i + y), at(0, 2 * i + 1)]
+  })
+}
+
+fn confirm_scaling_keeps_up(name: Str, scene: Scene, denominator: Int, is_refused: Bool) {
+  shape = polygons.assemble(scene)
+  corners = scene.sum(ring => ring.size)
+  confirm_ratio(
+    "scaling {name}, against assembling",
+    3.0,
+    () => {
+      scaled: Shape? = polygons.scale(shape, 1, denominator) catch _ { none }
+      if (scaled is none) != is_refused { panic("wrong answer: {name}") }
+      corners
+    },
+    () => count_items(:assemble, scene),
+  )
+}
+
 fn main() {
   confirm_any_coordinates_are_quick()
   for call in Call.all { confirm_crowds_are_quick(call) }
+  confirm_scaling_keeps_up("a zigzag", drawn(:zigzag, 32), 3, is_refused: false)
+  confirm_scaling_keeps_up("a bundle", bundle(2000), 100_000, is_refused: true)
 }

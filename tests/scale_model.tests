@@ -9,7 +9,8 @@ pub data Fraction { numerator: Int, denominator: Int }
 fn Fraction.of(self, coordinate: i32) -> Int {
   product = @numerator * coordinate
   below = product.floor_div(@denominator)
-  [below, below + 1].min_by(whole => ((whole * @denominator - product).abs(), whole.floor_mod(2))) else panic("there are two")
+  [below, below + 1].min_by(whole => ((whole * @denominator - product).abs(), whole.floor_mod(2)))
+    else panic("there are two")
 }
 
 pub fn Fraction.landing(self, corner: Point) -> Point? { Point.of(@of(corner.x), @of(corner.y)) }
@@ -20,11 +21,7 @@ pub fn Fraction.scaled(self, ring: [Point]) -> List<Point> {
 }
 
 // The numbers are positions among the original rings.
-pub type Verdict =
-  | out_of_range(Point)
-  | unsound
-  | misplaced(List<Int>)
-  | kept(List<Int>)
+pub type Verdict = out_of_range(Point) | unsound | misplaced(List<Int>) | kept(List<Int>)
 
 pub fn verdict_on(rings: [List<Point>], fraction: Fraction) -> Verdict {
   if rings.flatten().filter(corner => fraction.landing(corner) is none).min() is some(least) {
