@@ -18,7 +18,10 @@ import ./src/point
 import ./src/ratio { Ratio }
 import ./src/report
 import ./src/ring
-import ./src/scaling { Draft, collision_of, draft_of, first_misplaced, sources_of }
+import ./src/scaling {
+  Draft, collision_of, draft_of, first_misplaced, has_corner, is_least_out_of_range, is_scaled_from,
+  least_out_of_range, sources_of, stays_in_range,
+}
 import ./src/screen { Screened, screen_rings }
 import ./src/shape { with_sources }
 import ./src/sweep { Sweep }
@@ -176,7 +179,26 @@ pub fn repair(rings: [List<Point>], max_faults: Int? = none) -> Repaired fails I
 pub fn scale(shape: Shape, numerator: Int, denominator: Int) -> Shape fails Unscalable {
   require 1 <= numerator <= i32.max_value(), 1 <= denominator <= i32.max_value()
 
-  Draft { rings, origins } = draft_of(shape, Ratio { numerator, denominator })
+  spec exact = Ratio { numerator, denominator }
+  claim if succeeds {
+    is_scaled_from(result, shape, exact) and result.has_real_lakes()
+  }
+
+  claim (fails :out_of_range(_)) == not stays_in_range(shape, exact)
+  claim if fails :out_of_range(found) { is_least_out_of_range(found.corner, shape, exact) }
+
+  // Every reason gives a corner of the original, and the source of a ring that has it.
+  claim if fails Unscalable(reason) {
+    match reason {
+      :out_of_range(found) | :misplaced(found) => has_corner(shape, found.source, found.corner)
+      :collision(found) => has_corner(shape, found.source, found.corner)
+    }
+  }
+
+  ratio = Ratio { numerator, denominator }
+  if least_out_of_range(shape, ratio) is some(corner) { fail :out_of_range(corner) }
+
+  Draft { rings, origins } = draft_of(shape, ratio)
   assembled = assemble(rings, max_faults: 1) catch invalid {
     fail :collision(collision_of(invalid.faults[0], shape, origins))
   }

@@ -5,6 +5,7 @@ import ./src/outline {
   undirected,
 }
 import ./src/point { Point }
+import ./src/ratio { Factor, Ratio }
 import ./src/ring { Role, normalized }
 import ./src/shape { Polygon, Shape }
 
@@ -155,5 +156,15 @@ proof fn some_ring_agrees(rings: [List<Point>], shape: Shape, point: Point) {
     location_in(polygon.shell.corners, point) == location_in(rings[polygon.shell.source], point)
   } by {
     same_outline_measures_alike(polygon.shell.corners, rings[polygon.shell.source], point)
+  }
+}
+
+// A whole number rounds no corner, and its reciprocal brings each one back. That the same goes for
+// a whole shape is only tested.
+pub proof fn whole_scaling_is_exact(corner: Point, k: Factor) {
+  claim if Ratio { numerator: k, denominator: 1 }.apply(corner) is some(far) {
+    far.x == k * corner.x
+      and far.y == k * corner.y
+      and Ratio { numerator: 1, denominator: k }.apply(far) == corner
   }
 }

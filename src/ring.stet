@@ -28,13 +28,16 @@ pub spec fn has_no_repeats(corners: [Point]) -> Bool {
 
 // Says whether this is the ring that the caller gave at its `source`.
 pub spec fn Ring.is_in(self, rings: [List<Point>]) -> Bool {
-  @source < rings.size and is_same_outline(@corners, rings[@source])
+  @source < rings.size
+    and is_same_outline(@corners, rings[@source])
+    and every corner in @corners { rings[@source].has(corner) }
 }
 
 // This isn't Ring.new, since the package's users could then make a Ring that nothing has checked.
 pub fn normalized(source: Size, points: [Point], role: Role) -> Ring {
   claim result.source == source
   claim is_same_outline(result.corners, points)
+  claim every corner in result.corners { points.has(corner) }
   claim result.twice_area == twice_area_of(points)
   claim every point: Point {
     location_in(result.corners, point) == location_in(points, point)

@@ -11,6 +11,13 @@ pub data HoleId { polygon: Size, hole: Size }
 // Stands for a polygon's shell, or for a hole. Unlike a source, no two rings share one.
 pub type RingId = shell(Size) | hole(HoleId)
 
+spec fn RingId.polygon(self) -> Size {
+  match self {
+    :shell(polygon) => polygon
+    :hole(hole) => hole.polygon
+  }
+}
+
 // What's inside a shell, apart from the holes directly inside it. An island in one of those holes
 // is another Polygon.
 pub type Polygon {
@@ -33,6 +40,13 @@ pub spec fn Shape.has_real_lakes(self) -> Bool {
 
 pub spec fn Shape.has_hole(self, id: HoleId) -> Bool {
   id.polygon < @polygons.size and id.hole < @polygons[id.polygon].holes.size
+}
+
+internal spec fn Shape.has_ring(self, id: RingId) -> Bool {
+  match id {
+    :shell(polygon) => polygon < @polygons.size
+    :hole(hole) => @has_hole(hole)
+  }
 }
 
 // Says whether the shape has each of the caller's rings once, as a shell or a hole, and no others.
@@ -88,6 +102,13 @@ spec fn Shape.gained(self, source: Int, rings: [List<Point>], before: Shape) -> 
 // Returns the same shape, where a ring whose source was i has `sources[i]`.
 pub fn with_sources(shape: Shape, sources: [Size]) -> Shape {
   claim if shape.has_real_lakes() { result.has_real_lakes() }
+  claim every id: RingId {
+    if result.has_ring(id) {
+      shape.has_ring(id)
+        and result.ring(id).corners == shape.ring(id).corners
+        and sources.get(shape.ring(id).source) == result.ring(id).source
+    }
+  }
 
   Shape {
     polygons: shape.polygons.map(polygon => Polygon {
@@ -100,10 +121,23 @@ pub fn with_sources(shape: Shape, sources: [Size]) -> Shape {
 
 // Each ring comes after those that surround it.
 internal fn Shape.ring_ids(self) -> List<RingId> {
+  claim every id: RingId { result.has(id) == @has_ring(id) }
+
   var ids = List<RingId>()
   for polygon in 0..@polygons.size {
+    invariant every id: RingId { ids.has(id) == (@has_ring(id) and id.polygon() < polygon) }
+
     ids.push(:shell(polygon))
-    for hole in 0..@polygons[polygon].holes.size { ids.push(:hole(HoleId { polygon, hole })) }
+    for hole in 0..@polygons[polygon].holes.size {
+      invariant every id: RingId {
+        ids.has(id)
+          == (@has_ring(id)
+            and id.polygon() <= polygon
+            and not (id is :hole(later) and later.polygon == polygon and later.hole >= hole))
+      }
+
+      ids.push(:hole(HoleId { polygon, hole }))
+    }
   }
 
   ids
