@@ -1,6 +1,6 @@
 # polygons
 
-A Stet package of checked polygons with holes, on integer coordinates. Give it rings in any order and direction. It drops repeated corners, works out which rings are shells, holes and islands, and returns polygons that report their area, their centroid and where a point lies. If the rings are unsound, it says what's wrong and where, and `repair` can mend those that are only doubled up. Every decision is made in exact arithmetic, for any `i32` coordinates.
+A Stet package of checked polygons with holes, on integer coordinates. Give it rings in any order and direction. It drops repeated corners, works out which rings are shells, holes and islands, and returns polygons that report their area, their centroid and where a point lies. If the rings are unsound, it says what's wrong and where, and `repair` can mend those that are only doubled up. `scale` converts a shape to other units. Every decision is made in exact arithmetic, for any `i32` coordinates.
 
 ## Using it
 Add the package to your project with `stet add DIR local/polygons`, where DIR is this folder.
@@ -75,6 +75,40 @@ The report is a list of `Discard`s: the dropped rings in input order, and then t
 
 `repair` refuses with the crossings and corner crossings that `assemble` would list, and `max_faults` counts only those. If there are none, it refuses only a `tangle`, and lists just one.
 
+## Scaling
+`scale(shape, numerator, denominator)` multiplies an assembled or repaired shape by a fraction, and returns a new one. Each of the two has to be from 1 to 2,147,483,647, or the call panics.
+
+```stet
+import local/polygons { Point }
+
+fn main() {
+  plate: List<Point> = [Point(0, 0), Point(104, 0), Point(104, 96), Point(0, 96)]
+  slot: List<Point> = [Point(15, 25), Point(44, 25), Point(15, 55)]
+  millimeters = polygons.assemble([plate, slot], max_faults: 100)
+
+  centimeters = polygons.scale(millimeters, 1, 10) catch reason {
+    Console.print("{reason}, so mark {reason.at()}")
+    return
+  }
+
+  hole = centimeters.polygons[0].holes[0]
+  Console.print("{hole.corners}")  // [(2, 2), (2, 6), (4, 2)]
+  Console.print("{hole.source}")  // 1
+}
+```
+
+Each coordinate is multiplied exactly and rounded, with a half going to the even side. Neighboring corners that land on the same point become one, and a ring that's left with fewer than three corners is left out. Every other ring keeps its `source`, and stays the shell, hole or island that it was. Order, first corners and direction follow the new corners.
+
+**Rounding can spoil a sound shape, and then scaling fails.** That can happen wherever outlines touch or come within about one new unit of each other, and never with a whole number. The failure is an `Unscalable`, which prints as a sentence. It holds a `corner` of the original drawing, which is also its `at()`, and the `source` of a ring that has it.
+
+| Unscalable | What would go wrong |
+|-|-|
+| `out_of_range` | Corners wouldn't fit in an `i32`. It gives the least, by x and then y. |
+| `collision` | Near the corner, the ring would cross or overlap the `other` ring. If that's none, it would cross, overlap or touch itself, as a sliver does when its three corners land in a line. |
+| `misplaced` | The ring would end up inside a different ring or none, since it jumped over an edge or the ring around it was left out. It gives the ring's first corner. |
+
+Only one reason is given, and the first of these that applies.
+
 ## Faults
 A fault prints as a sentence, and its `at()` is a place to mark on a drawing. It numbers rings and edges from 0, as they are in your lists.
 
@@ -95,13 +129,15 @@ A fault prints as a sentence, and its `at()` is a place to mark on a drawing. It
 
 `repair` grows in the same way, and takes several times as long. 250,000 adjoining parcels took about 2 seconds and 400 MB, and 50,000 nested rectangles on one baseline under a second.
 
+`scale` assembles the new corners, which is nearly all of its time. A million took 10 to 30% longer than assembling the original, and twice as long where rounding made every corner touch another. A refusal stops at the first faults, however many there are.
+
 `locate` has no index. It looks at each ring's bounding box, and at every edge of the rings whose boxes hold the point, which took about 6 ms for a million edges.
 
 ## What's proved
 These hold for every call that returns or fails. They don't say which input is accepted, or that a call ends without a panic.
 
 **When `assemble` accepts rings**
-- Each of your rings comes back exactly once, as a shell or a hole, and no other ring does. It has the same edges as the list at its `source`, apart from those of no length.
+- Each of your rings comes back exactly once, as a shell or a hole, and no other ring does. It has the same edges as the list at its `source`, apart from those of no length, and no corner that isn't in that list.
 - A ring's `twice_area` is exactly what the shoelace formula gives for that list, and its `locate` follows the even-odd rule for it. Reversing the list, starting it at another corner or repeating a corner changes neither.
 - A ring starts at its least corner, and never has the same corner twice in a row. No shell runs clockwise, and no hole counterclockwise.
 - A polygon's `twice_area()` is its shell's less its holes', and a shape's is the sum of its polygons'.
@@ -121,6 +157,13 @@ These hold for every call that returns or fails. They don't say which input is a
 - A refusal has only crossings and corner crossings, or else one tangle. What's said above of a fault's edges, of a `crossing` and of `max_faults` holds for these too. A tangle names your own rings, in input order.
 - The shape's rings start at their least corners, no shell runs clockwise or hole counterclockwise, and `island_in` names a hole that exists. Its area and locations follow from its own rings, as above. That those are the right rings is only tested.
 
+**For `scale`**
+- Each ring has the `source` of one of the original's, and each of its corners is a corner of that ring, multiplied exactly and rounded to the nearest, with a half going to the even side. That the right rings and corners are kept is only tested.
+- The shape's rings start at their least corners, no shell runs clockwise or hole counterclockwise, and `island_in` names a hole that exists. Its area and locations follow from its own rings.
+- It fails with `out_of_range` exactly when a corner would be, and gives the least of them.
+- Every failure gives a corner of the original, and the source of a ring that has it.
+- A whole number k moves a corner that stays in range to exactly k times its coordinates, and 1/k brings it back. That a whole shape comes back, and that its area grows by k², is only tested.
+
 ## What's only tested or checked
 These are compared with a slow model, on random rings from crowded little grids and from the whole range of coordinates, and on deep stacks of edges. Tall scenes, with over 256 edges on the sweep line, are compared too, for their nesting, order, locations and faults.
 - Unsound rings are always refused, and sound ones never are.
@@ -135,6 +178,11 @@ These are compared with a slow model, on random rings from crowded little grids 
 - The border, the inside, the sources and the report are right, and each polygon is connected.
 - Redrawing the rings changes neither whether they're accepted nor any corner. Sound rings come back as `assemble` gives them, unless they cut a polygon apart, and a second repair changes nothing.
 
-test/large.stet assembles six inputs of about 200,000 corners or crossings, and repairs three of up to a million corners. Their answers are known or can be checked one by one. test/speed.stet compares times, to check that neither large coordinates nor crowds of touching or overlapping edges make each corner and fault much slower.
+`scale` is compared with a third slow model, on random assembled and repaired shapes, and on slivers that rounding often spoils.
+- It fails just when it should, and otherwise keeps the right rings and corners, with the right nesting, order, area, centroid and locations.
+- A collision's rings do collide, and if there are two, its corner is within 5 new units of the other. A misplaced ring's nesting does change.
+- Scaling by a whole number k succeeds within the range, and multiplies the area by k². Scaling that by 1/k gives back the same rings and sources.
 
-That a `corner_crossing` or a `self_touch` is on both of its edges is checked whenever one is made, and so is that a refusal has a fault. Every repair checks that `assemble` accepts its rings, that each stretch has some length and is on its edge, and that a tangle's point is on its rings. Overflow is checked at run time too, and would take billions of corners.
+test/large.stet assembles six inputs of about 200,000 corners or crossings, repairs three of up to a million corners, and scales one of a million in five ways. Their answers are known or can be checked one by one. test/speed.stet compares times, to check that neither large coordinates nor crowds of touching or overlapping edges make each corner and fault much slower, and that scaling takes at most three times as long as assembling.
+
+That a `corner_crossing` or a `self_touch` is on both of its edges is checked whenever one is made, and so is that a refusal has a fault. Every repair checks that `assemble` accepts its rings, that each stretch has some length and is on its edge, and that a tangle's point is on its rings. Every scaling checks that `assemble` accepts its rings, and that each is directly inside the same ring as before. Overflow is checked at run time too, and would take billions of corners.

@@ -12,8 +12,7 @@ import ./unscalable { Collision, RingCorner }
 // so merged corners are still repeated, and an edge's numbers lead back to the original.
 pub data Draft { rings: List<List<Point>>, origins: List<RingId> }
 
-// Says whether each ring has the source of one of the original's, and only corners that its own
-// land on.
+// Says whether each scaled ring takes its source and all of its corners from one of the original's.
 pub spec fn is_scaled_from(scaled: Shape, shape: Shape, ratio: Ratio) -> Bool {
   every id: RingId {
     if scaled.has_ring(id) {

@@ -13,7 +13,7 @@ stet new "$work/user" tool empty
 cd "$work/user"
 stet add "$package" local/polygons
 rm -f src/main.tests
-for example in 1 2; do
+for example in 1 2 3; do
   awk -v wanted="$example" '/^```/ { inside = /stet/ && ++seen == wanted; next } inside' \
     "$package/README.md" > src/main.stet
 
