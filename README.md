@@ -134,34 +134,39 @@ A fault prints as a sentence, and its `at()` is a place to mark on a drawing. It
 `locate` has no index. It looks at each ring's bounding box, and at every edge of the rings whose boxes hold the point, which took about 6 ms for a million edges.
 
 ## What's proved
-These hold for every call that returns or fails. They don't say which input is accepted, or that a call ends without a panic.
+The proofs are about what a call gives back. They leave these things to the tests:
+- Which input is accepted. That includes the rule that rings that cross are always refused, and sound ones never are.
+- Which rings become shells, holes and islands, and what each is in. A whole shape's area and locations depend on that.
+- Centroids, the printed sentences, and the place that an `at()` returns. The points below are those in a fault's or a failure's fields.
+- That a call ends, and doesn't panic.
 
-**When `assemble` accepts rings**
-- Each of your rings comes back exactly once, as a shell or a hole, and no other ring does. It has the same edges as the list at its `source`, apart from those of no length, and no corner that isn't in that list.
-- A ring's `twice_area` is exactly what the shoelace formula gives for that list, and its `locate` follows the even-odd rule for it. Reversing the list, starting it at another corner or repeating a corner changes neither.
-- A ring starts at its least corner, and never has the same corner twice in a row. No shell runs clockwise, and no hole counterclockwise.
-- A polygon's `twice_area()` is its shell's less its holes', and a shape's is the sum of its polygons'.
-- A point is inside a polygon exactly when it's inside the shell and outside every hole, and outside a shape exactly when it's outside every polygon. A shape only says `border` on one of your edges, and `inside` within one of your rings.
-- Reordering a whole set of rings, or redrawing them in those three ways, changes neither its area nor any point's location, **provided that both are accepted and give the same shells and holes in the same order.** That they always do is only tested.
-- `island_in` names a hole that exists, in an earlier polygon. That it's the right one is only tested.
-- Every one of your edges went through the check for faults at its left end, and none was found there. That the check finds all that's wrong is only tested.
+**In every shape, whether assembled, repaired or scaled**
+- A ring starts at its least corner, by x and then y, and never has the same corner twice in a row. No shell runs clockwise, and no hole counterclockwise.
+- A ring's `twice_area` is exactly what the shoelace formula gives, without its sign. A polygon's is its shell's less its holes', and a shape's is the sum of its polygons'.
+- A ring's `locate` says `border` on its edges, and follows the even-odd rule elsewhere.
+- A point is inside a polygon exactly when it's inside the shell and outside every hole. It's outside a shape exactly when it's outside every polygon.
+- `island_in` names a hole that exists, in an earlier polygon.
 
-**When it refuses them**
+**When `assemble` accepts your rings**
+- Each comes back exactly once, with its position as its `source`, and no other ring does. It keeps its edges, apart from those of no length, and gains no corner.
+- The shape only says `border` on one of your edges, and `inside` within one of your rings.
+- Reversing a ring, starting it at another corner or repeating a corner changes neither that ring's area nor where a point lies in it.
+- Those changes, and reordering the rings, don't change the whole shape's area or locations either, **provided that the rings are still accepted, as the same shells and holes in the same order.** That they always are is only tested.
+
+**When `assemble` or `repair` refuses them**
 - A fault that names edges names two different ones of yours, with your ring and edge numbers, in input order. Those of a `self_touch` are in the same ring.
-- The edges of a `crossing` aren't parallel, and its point is strictly between the ends of both.
-- The edges of an `overlap` both contain its stretch, which has some length and ends where they part.
-- A `duplicate_ring` has the same edges as the earlier ring that it names. A `too_few_corners` ring has the same edges as the fewer than three corners that it lists. These two kinds come first, in input order.
-- There are at most `max_faults` faults, and `has_more` is only true if there are that many. None is a tangle.
+- The edges of a `crossing` really cross: they aren't parallel, and its point is on both, strictly between their ends.
+- The stretch of an `overlap` has some length, and is exactly what its two edges share.
+- A `duplicate_ring` has the same edges as the earlier ring that it names. A `too_few_corners` lists at most two corners, and its ring has no edges but those between them. These two kinds come first, in input order.
+- There are at most `max_faults` faults, and `has_more` is only true if there are that many.
+- `assemble` never lists a tangle. `repair` lists only crossings and corner crossings, or else one tangle, which names your own rings in input order.
 
-**For `repair`**
-- A refusal has only crossings and corner crossings, or else one tangle. What's said above of a fault's edges, of a `crossing` and of `max_faults` holds for these too. A tangle names your own rings, in input order.
-- The shape's rings start at their least corners, no shell runs clockwise or hole counterclockwise, and `island_in` names a hole that exists. Its area and locations follow from its own rings, as above. That those are the right rings is only tested.
+That a repaired shape matches the rings that you gave, and that its report is right, is only tested.
 
-**For `scale`**
-- Each ring has the `source` of one of the original's, and each of its corners is a corner of that ring, multiplied exactly and rounded to the nearest, with a half going to the even side. That the right rings and corners are kept is only tested.
-- The shape's rings start at their least corners, no shell runs clockwise or hole counterclockwise, and `island_in` names a hole that exists. Its area and locations follow from its own rings.
-- It fails with `out_of_range` exactly when a corner would be, and gives the least of them.
-- Every failure gives a corner of the original, and the source of a ring that has it.
+**When you `scale` a shape**
+- Each new ring has the `source` of an original ring. Each of its corners is one of that ring's, multiplied exactly and rounded to the nearest, with a half going to the even side. That the right rings and corners are kept, in the right order, is only tested.
+- It fails with `out_of_range` exactly when a rounded corner wouldn't fit in an `i32`, and gives the least such corner.
+- Every failure gives a corner of the original, and the source of a ring that has it. That a `collision` or a `misplaced` ring is real, and is at that corner, is only tested.
 - A whole number k moves a corner that stays in range to exactly k times its coordinates, and 1/k brings it back. That a whole shape comes back, and that its area grows by k², is only tested.
 
 ## What's only tested or checked
