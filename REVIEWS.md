@@ -6,7 +6,7 @@
 ### What was tried
 Everything went through a separate program that imports the package.
 - About 60,000 random scenes, against a new model in exact fractions that shares nothing with the project's. They had spikes, cuts, extra laps, copies, shared walls and repeated corners, on crowded grids, skewed, and stretched to both ends of the range. The model checked faults and their order, `max_faults`, nesting, order, areas, centroids, locations, repair's shape, sources and report, and scaling's shapes and reasons. Each scene was also redrawn, and each repair repaired again. Nothing differed or panicked.
-- 30,000 slivers beside a slanted edge, scaled by 1/10, to provoke collisions and misplaced rings. The model agreed on all of them.
+- 30,000 slivers beside a slanted edge. About 20,000 were sound, and were scaled by 1/10 to provoke collisions and misplaced rings. The model agreed on all of them.
 - 24 large runs, most with about a million corners: deep nests, fans at one point, copies, laps, spikes, a checkerboard, a polygon cut into 250,000 pieces, a scribble and a late tangle. These were timed, and not compared with the model. Assembling and scaling each took under a second, and repair under five.
 - The gaps that README.md and NOTES.md name, by hand.
 
