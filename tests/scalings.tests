@@ -173,3 +173,24 @@ test "a numerator or a denominator that's out of range panics" {
     () => polygons.scale(empty, numerator, denominator).twice_area()
   ) fails tasks.StopReport { .. }
 }
+
+const sharp_triangle = "0,0 10,0 1000,0 1000,400 10,4"
+const thin_finger = "0,0 100,0 100,50 150,50 200,50 200,53 170,53 100,53 100,100 0,100"
+
+test "a sharp corner is trimmed" {
+  shape = scaled(sharp_triangle, 1, 10)
+  expect layout_of(shape) == ["0: 1,0 100,0 100,40"]
+  expect shape.twice_area() == 3960 and shape.locate(Point(0, 0)) == :outside
+  expect layout_of(scaled(sharp_triangle, 2, 1)) == ["0: 0,0 20,0 2000,0 2000,800 20,8"]
+}
+
+test "a thin finger is trimmed" {
+  shape = scaled(thin_finger, 1, 10)
+  expect layout_of(shape) == ["0: 0,0 10,0 10,5 10,10 0,10"]
+  expect shape.twice_area() == 200 and shape.locate(Point(15, 5)) == :outside
+}
+
+test "a neck has no tip, so it's still a collision" {
+  neck = "0,0 100,0 100,50 200,50 200,0 300,0 300,100 200,100 200,53 100,53 100,100 0,100"
+  expect collision_in_tenths(neck) == "0 at (100, 50)"
+}
