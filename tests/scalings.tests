@@ -103,17 +103,14 @@ fn collision_in_tenths(text: Str) -> Text {
 }
 
 test collision_in_tenths {
-  // A sliver goes flat, and another goes back and forth between two points.
-  "0,0 100,0 50,3"                                => "0 at (0, 0)"
-  "0,0 100,0 3,2 100,4 0,4"                       => "0 at (0, 0)"
   // A notch reaches the far side.
-  "0,0 100,0 100,50 51,3 0,50"                    => "0 at (51, 3)"
+  "0,0 100,0 100,50 51,3 0,50"                                        => "0 at (51, 3)"
   // A hole becomes a copy of its shell.
-  "0,0 100,0 100,100 0,100 | 2,2 98,2 98,98 2,98" => "1 and 0 at (2, 2)"
+  "0,0 100,0 100,100 0,100 | 2,2 98,2 98,98 2,98"                     => "1 and 0 at (2, 2)"
   // A corner that touched an edge is pushed through it. The speck doesn't shift the numbers.
   "-9,-9 -8,-9 -9,-8 | 0,0 1000,100 0,100 | 460,46 400,-900 500,-900" => "2 and 1 at (460, 46)"
   // The edges cross far from any corner, and the one that was pushed through is named.
-  "0,4 10000,14 0,900 | 3000,6 9000,4 9000,-10"   => "1 and 0 at (3000, 6)"
+  "0,4 10000,14 0,900 | 3000,6 9000,4 9000,-10"                       => "1 and 0 at (3000, 6)"
 }
 
 test "rings may come to touch at a point" {
@@ -193,4 +190,15 @@ test "a thin finger is trimmed" {
 test "a neck has no tip, so it's still a collision" {
   neck = "0,0 100,0 100,50 200,50 200,0 300,0 300,100 200,100 200,53 100,53 100,100 0,100"
   expect collision_in_tenths(neck) == "0 at (100, 50)"
+}
+
+const specks = "200,0 230,0 260,0 260,3 200,3 | 0,0 100,0 100,100 0,100 | 41,41 43,41 43,43 41,43"
+  + " | 300,0 340,40 320,23"
+
+test "a speck is left out, however many corners it has" {
+  expect layout_of(scaled(specks, 1, 10)) == ["1: {box(0, 0, 10, 10)}"]
+
+  // One goes flat, one goes back and forth between two points, and one is bent.
+  sliver = each("0,0 100,0 50,3", "0,0 100,0 3,2 100,4 0,4", "0,0 100,0 100,3 3,3 3,100 0,100")
+  expect scaled(sliver, 1, 10).polygons.is_empty()
 }
