@@ -15,9 +15,40 @@ fn Fraction.of(self, coordinate: i32) -> Int {
 
 pub fn Fraction.landing(self, corner: Point) -> Point? { Point.of(@of(corner.x), @of(corner.y)) }
 
-// Returns the corners that are left of a ring that stays in range.
-pub fn Fraction.scaled(self, ring: [Point]) -> List<Point> {
+// Returns the corners of a ring that stays in range, once neighbors have merged.
+pub fn Fraction.rounded(self, ring: [Point]) -> List<Point> {
   model.corners_of(ring.map(corner => @landing(corner) else panic("it's out of range")))
+}
+
+// Returns the corners that are left after one order of trimming.
+pub fn Fraction.scaled(self, ring: [Point]) -> List<Point> {
+  var corners = @rounded(ring)
+  while tips_of(corners).last() is some(tip) { corners = without_corner(corners, tip) }
+  corners
+}
+
+// Returns the positions of the corners whose two edges share a stretch.
+pub fn tips_of(corners: [Point]) -> List<Int> {
+  List.filled_by(corners.size, i => Int(i)).filter(i => {
+    (before, after) = neighbors_of(corners, i)
+    model.segments_overlap(corners[i], before, corners[i], after)
+  })
+}
+
+pub fn without_corner(corners: [Point], position: Int) -> List<Point> {
+  model.corners_of(corners[..position] + corners[position + 1..])
+}
+
+// Leaves out the corners in the middle of a straight side, which the order of trimming can change.
+pub fn bends_of(corners: [Point]) -> List<Point> {
+  List.filled_by(corners.size, i => Int(i)).filter_map(i => {
+    (before, after) = neighbors_of(corners, i)
+    if model.segments_overlap(before, corners[i], before, after) { none } else { corners[i] }
+  })
+}
+
+fn neighbors_of(corners: [Point], i: Int) -> (Point, Point) {
+  (corners[(i - 1).floor_mod(corners.size)], corners[(i + 1) % corners.size])
 }
 
 // The numbers are positions among the original rings.

@@ -5,7 +5,7 @@ import ./doubled_scenes { grow_scene }
 import ./drawing { layout_of }
 import ./model
 import ./rules { expect_right_nesting, expect_rings_in_order, rings_of }
-import ./scale_model { Fraction, Verdict, is_near, verdict_on }
+import ./scale_model { Fraction, Verdict, bends_of, is_near, verdict_on }
 import ./scenes { Grid, fan_scene, fits, redrawn }
 
 // Returns thin triangles along one slanted line. In tenths, they often vanish, turn over, or jump
@@ -29,6 +29,25 @@ fn sliver_scene(edit rng: Rng) -> List<List<Point>> {
   }
 
   redrawn(edit rng, scene)
+}
+
+// Returns a triangle with many corners along its sides. In tenths, its sharp corners often fold up.
+fn dotted_triangle(edit rng: Rng) -> List<Point> {
+  steps = 2 + rng.below(9)
+  loop {
+    ends = List.filled_by(3, _ => (rng.between(-9, 9), rng.between(-9, 9)))
+    (left, bottom) = (rng.below(10), rng.below(10))
+    var ring = List<Point>()
+    for i, (x, y) in ends {
+      (next_x, next_y) = ends[(i + 1) % 3]
+      for step in 0..steps {
+        (from, to) = (steps - step, step)
+        ring.push(Point(i32(left + from * x + to * next_x), i32(bottom + from * y + to * next_y)))
+      }
+    }
+
+    if model.is_simple(ring) { return ring }
+  }
 }
 
 fn some_shapes(edit rng: Rng) -> List<Shape> {
@@ -62,10 +81,13 @@ fn some_scalings(edit rng: Rng) -> List<(Shape, Fraction)> {
     for _ in 0..3 { scalings.push((shape, some_fraction(edit rng, shape))) }
   }
 
+  tenth = Fraction { numerator: 1, denominator: 10 }
   for _ in 0..20 {
-    scalings.push(
-      (polygons.assemble(sliver_scene(edit rng)), Fraction { numerator: 1, denominator: 10 })
-    )
+    scalings.push((polygons.assemble(sliver_scene(edit rng)), tenth))
+  }
+
+  for _ in 0..5 {
+    scalings.push((polygons.assemble([dotted_triangle(edit rng)]), tenth))
   }
 
   scalings
@@ -75,14 +97,22 @@ fn verdict_for(shape: Shape, fraction: Fraction) -> Verdict {
   verdict_on(rings_of(shape).map(ring => ring.corners), fraction)
 }
 
-// The model found the rings sound, so they should come back just as assembling gives them.
+// The model found the rings sound, so they should come back just as assembling gives them. Only in
+// the straight sides of a trimmed ring may the corners differ.
 fn expect_right_shape(scaled: Shape, kept: [Ring], fraction: Fraction) {
   scene = kept.map(ring => fraction.scaled(ring.corners))
   assembled = polygons.assemble(scene)
   expect_right_nesting(scene, assembled)
   expect_rings_in_order(scaled)
-  expect rings_of(scaled).map(ring => (ring.source, ring.corners))
-    == rings_of(assembled).map(ring => (kept[ring.source].source, ring.corners))
+  rings = rings_of(scaled)
+  expect rings.map(ring => (ring.source, bends_of(ring.corners)))
+    == rings_of(assembled).map(ring => (kept[ring.source].source, bends_of(ring.corners)))
+  for i, ring in rings_of(assembled) {
+    rounded = fraction.rounded(kept[ring.source].corners)
+    expect rings[i].corners.all(corner => rounded.has(corner))
+    if rounded == scene[ring.source] { expect rings[i].corners == ring.corners }
+  }
+
   expect scaled.polygons.map(polygon => (polygon.holes.size, polygon.island_in))
     == assembled.polygons.map(polygon => (polygon.holes.size, polygon.island_in))
   expect scaled.twice_area() == assembled.twice_area() and scaled.centroid() == assembled.centroid()
@@ -144,6 +174,17 @@ test "a shape is scaled as the model says, or refused for a real reason" (seed: 
   }
 }
 
+test "a ring that rounding flattens never fails the rest of a drawing" (seed: Int) {
+  var rng = random.new(seed)
+  plate: List<Point> = [Point(0, 1 << 30), Point(1 << 30, 1 << 30), Point(0, i32.max_value())]
+  for ring in Grid { size: 16, scale: :tiny }.sound_scene(edit rng) {
+    // Its height is under half a new unit, and its corners are far apart along its length.
+    flat = ring.map(corner => Point(1000 * corner.x, corner.y))
+    scaled = polygons.scale(polygons.assemble([flat, plate]), 1, 20)
+    expect rings_of(scaled).map(kept => kept.source) == [1]
+  }
+}
+
 test "a whole number multiplies the area by its square, and can be undone" (seed: Int) {
   var rng = random.new(seed)
   for shape in some_shapes(edit rng) {
@@ -175,4 +216,12 @@ test "random scalings often end in each way" {
   })
 
   expect thinned >= 100
+
+  trimmed = scalings.count(((shape, fraction)) => {
+    rings = rings_of(shape).map(ring => ring.corners)
+    verdict_for(shape, fraction) is :kept(kept)
+      and kept.any(i => fraction.scaled(rings[i]) != fraction.rounded(rings[i]))
+  })
+
+  expect trimmed >= 100
 }
