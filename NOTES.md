@@ -1,9 +1,7 @@
 # Notes
 
 ## Open questions about the spec
-- **What should scaling do when rounding spoils the outlines?** The ticket only names one reason to fail. But rounding can also close a gap, make edges cross, or move a hole out of its shell. No usual shape then has the rings that the ticket asks for, so scaling fails. It doesn't repair them, which would merge or drop rings that have to be kept.
-- **Should a sliver that rounds flat be left out?** It's only left out if fewer than three corners remain once neighbors merge. With three in a line, or four that go back and forth between two points, it overlaps itself, and the whole call fails.
-- **Is a hole that lands in another shell still "the hole that it was"?** I took it not to be, so scaling fails. The same goes for an island that lands in another hole, even if its own was left out.
+None.
 
 ## Rules that must always hold
 1. Reordering my rings, reversing them, starting them at another corner or repeating a corner never changes whether they're accepted, the area, or where any point lies.
@@ -46,9 +44,10 @@ Repair:
 
 Scaling:
 - The numerator and the denominator are each from 1 to 2,147,483,647. Anything else is the caller's bug, and panics.
-- Neighboring corners that land on the same point become one, and a ring that's left with fewer than three is left out. A corner in the middle of a straight side stays.
+- Neighboring corners that land on the same point become one. Then tips are trimmed, and a ring that's left with fewer than three corners is left out. A corner in the middle of a straight side stays, unless trimming makes it a tip. Where the order of trimming decides that, it goes along the ring from its first corner.
+- Scaling never repairs. If rounding spoils the trimmed rings, or puts a hole in another shell or an island in another hole, it fails.
 - Order, first corners and direction follow the new corners, so a thin ring that rounding turns over is kept. Rings may come to touch at single points, even if that cuts a repaired polygon in two.
 - A failure gives one reason, with a corner of the original and the source of a ring that has it. It's the first of these that applies:
-  1. Corners would be out of range once they're rounded. It gives the least of them.
-  2. Assembling would refuse the rings that are left. It names the one or two rings of the first fault. The corner is whichever end of that fault's edges lands nearest to it, or a repeated ring's first.
-  3. A ring would no longer be directly inside the same ring, or outside them all. It gives that ring's first corner.
+  1. Corners would be out of range once they're rounded, even those that trimming would remove. It gives the least of them.
+  2. Assembling would refuse the rings that are left after trimming. It names the one or two rings of the first fault. The corner is whichever end of that fault's edges lands nearest to it, or a repeated ring's first in the original.
+  3. A ring would no longer be directly inside the same ring, or outside them all. It gives that ring's first corner in the original.

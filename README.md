@@ -97,14 +97,16 @@ fn main() {
 }
 ```
 
-Each coordinate is multiplied exactly and rounded, with a half going to the even side. Neighboring corners that land on the same point become one, and a ring that's left with fewer than three corners is left out. Every other ring keeps its `source`, and stays the shell, hole or island that it was. Order, first corners and direction follow the new corners.
+Each coordinate is multiplied exactly and rounded, with a half going to the even side. Neighboring corners that land on the same point become one. A *tip* is a rounded corner where the ring turns straight back along the way it came, as it does at a sharp corner or in a thin finger. Tips are *trimmed* until there's none, and a ring that's left with fewer than three corners is left out. Every other ring keeps its `source`, and stays the shell, hole or island that it was. Order, first corners and direction follow the new corners.
 
-**Rounding can spoil a sound shape, and then scaling fails.** That can happen wherever outlines touch or come within about one new unit of each other, and never with a whole number. The failure is an `Unscalable`, which prints as a sentence. It holds a `corner` of the original drawing, which is also its `at()`, and the `source` of a ring that has it.
+**Rounding can spoil a sound shape, and then scaling fails.** That can happen wherever outlines touch or come within about one new unit of each other, and never with a whole number. **Trimming only removes tips.** A neck that closes between two wider parts has none, so it's still a collision, and so is a gap that closes between two rings. Corners that are out of range are found before trimming, and collisions and misplaced rings after it.
+
+The failure is an `Unscalable`, which prints as a sentence. It holds a `corner` of the original drawing, which is also its `at()`, and the `source` of a ring that has it.
 
 | Unscalable | What would go wrong |
 |-|-|
 | `out_of_range` | Corners wouldn't fit in an `i32`. It gives the least, by x and then y. |
-| `collision` | Near the corner, the ring would cross or overlap the `other` ring. If that's none, it would cross, overlap or touch itself, as a sliver does when its three corners land in a line. |
+| `collision` | Near the corner, the ring would cross or overlap the `other` ring. If that's none, it would cross, overlap or touch itself, as it does when a neck closes. |
 | `misplaced` | The ring would end up inside a different ring or none, since it jumped over an edge or the ring around it was left out. It gives the ring's first corner. |
 
 Only one reason is given, and the first of these that applies.

@@ -171,8 +171,8 @@ pub fn repair(rings: [List<Point>], max_faults: Int? = none) -> Repaired fails I
 }
 
 // Multiplies each coordinate by a fraction, and rounds it, with a half going to the even side.
-// Neighboring corners that land together become one, and a ring that's left with fewer than three
-// is left out.
+// Neighboring corners that land together become one, and tips, where a ring turns straight back,
+// are trimmed. A ring that's left with fewer than three corners is left out.
 //
 // It fails if a corner would be out of range, or if rounding would make the other rings unsound or
 // change how they're nested.
@@ -200,7 +200,7 @@ pub fn scale(shape: Shape, numerator: Int, denominator: Int) -> Shape fails Unsc
 
   Draft { rings, origins } = draft_of(shape, ratio)
   assembled = assemble(rings, max_faults: 1) catch invalid {
-    fail :collision(collision_of(invalid.faults[0], shape, origins))
+    fail :collision(collision_of(invalid.faults[0], shape, ratio, origins))
   }
 
   if first_misplaced(assembled, shape, origins) is some(ring) { fail :misplaced(ring) }

@@ -4,12 +4,12 @@ import ./edge { Edge }
 import ./fault { Contact, Crossing, Fault, Overlap }
 import ./point { Point }
 import ./ratio { Ratio }
-import ./ring { without_repeats }
+import ./ring { Ring }
 import ./shape { RingId, Shape }
+import ./trim { Trimmed, trim }
 import ./unscalable { Collision, RingCorner }
 
-// The rings that are large enough to keep. `rings[i][j]` is where corner j of `origins[i]` landed,
-// so merged corners are still repeated, and an edge's numbers lead back to the original.
+// The rings that are large enough to keep. `rings[i]` is `origins[i]`, rounded and trimmed.
 pub data Draft { rings: List<List<Point>>, origins: List<RingId> }
 
 // Says whether each scaled ring takes its source and all of its corners from one of the original's.
@@ -92,9 +92,9 @@ pub fn draft_of(shape: Shape, ratio: Ratio) -> Draft {
 
   var draft = Draft { rings: [], origins: [] }
   for id in shape.ring_ids() {
-    points = shape.ring(id).corners.map(corner => ratio.apply(corner) else panic("it's in range"))
-    if without_repeats(points).size >= 3 {
-      draft.rings.push(points)
+    corners = scaled_corners(shape.ring(id), ratio).corners
+    if corners.size >= 3 {
+      draft.rings.push(corners.map(corner => corner.at))
       draft.origins.push(id)
     }
   }
@@ -102,19 +102,30 @@ pub fn draft_of(shape: Shape, ratio: Ratio) -> Draft {
   draft
 }
 
+fn scaled_corners(ring: Ring, ratio: Ratio) -> Trimmed {
+  trim(ring.corners.map(corner => ratio.apply(corner) else panic("it's in range")))
+}
+
 pub fn sources_of(shape: Shape, origins: [RingId]) -> List<Size> {
   origins.map(id => shape.ring(id).source)
 }
 
 // Takes the fault that assembling found in a draft's rings.
-pub fn collision_of(fault: Fault, shape: Shape, origins: [RingId]) -> Collision {
+pub fn collision_of(fault: Fault, shape: Shape, ratio: Ratio, origins: [RingId]) -> Collision {
   claim has_corner(shape, result.source, result.corner)
 
   culprit = culprit_of(fault)
   ring = shape.ring(origins[culprit.ring])
+  corners = scaled_corners(ring, ratio).corners
+  position = match culprit.part {
+    :whole_ring => 0
+    :start_of(edge) => corners[edge].last
+    :end_of(edge) => corners[(edge + 1) % corners.size].first
+  }
+
   Collision {
     source: ring.source,
-    corner: ring.corners[culprit.index % ring.corners.size],
+    corner: ring.corners[position],
     other: if culprit.other == culprit.ring {
       none
     } else {
@@ -123,15 +134,17 @@ pub fn collision_of(fault: Fault, shape: Shape, origins: [RingId]) -> Collision 
   }
 }
 
-// A corner of a draft's ring, and the ring that it's too close to. An `index` that's past the last
-// corner stands for the first.
-data Culprit { ring: Size, index: Size, at: Point, other: Size }
+// A part of a draft's ring, and the ring that it's too close to.
+data Culprit { ring: Size, part: Part, at: Point, other: Size }
+
+// The numbers are those of the draft's edges.
+type Part = whole_ring | start_of(Size) | end_of(Size)
 
 fn culprit_of(fault: Fault) -> Culprit {
   match fault {
     :duplicate_ring(twin) => Culprit {
       ring: twin.ring,
-      index: 0,
+      part: :whole_ring,
       at: twin.at,
       other: twin.original,
     }
@@ -152,8 +165,8 @@ fn nearest_end(a: Edge, b: Edge, at: Point) -> Culprit {
 
 fn ends_of(edge: Edge, other: Size) -> List<Culprit> {
   [
-    Culprit { ring: edge.ring, index: edge.index, at: edge.from, other },
-    Culprit { ring: edge.ring, index: edge.index + 1, at: edge.to, other },
+    Culprit { ring: edge.ring, part: :start_of(edge.index), at: edge.from, other },
+    Culprit { ring: edge.ring, part: :end_of(edge.index), at: edge.to, other },
   ]
 }
 

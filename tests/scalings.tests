@@ -202,3 +202,13 @@ test "a speck is left out, however many corners it has" {
   sliver = each("0,0 100,0 50,3", "0,0 100,0 3,2 100,4 0,4", "0,0 100,0 100,3 3,3 3,100 0,100")
   expect scaled(sliver, 1, 10).polygons.is_empty()
 }
+
+test "a collision's corner is traced back past the tips that were trimmed" {
+  expect collision_in_tenths("-90,0 -40,0 100,0 100,50 51,3 0,50 0,3 -40,3") == "0 at (51, 3)"
+  expect collision_in_tenths("{thin_finger} | {box(20, 103, 80, 150)}") == "1 and 0 at (20, 103)"
+}
+
+test "a finger that's trimmed doesn't run into its neighbor" {
+  expect layout_of(scaled("{thin_finger} | {box(130, 54, 180, 90)}", 1, 10))
+    == ["0: 0,0 10,0 10,5 10,10 0,10", "1: {box(13, 5, 18, 9)}"]
+}
