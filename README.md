@@ -91,7 +91,7 @@ fn main() {
     return
   }
 
-  hole = centimeters.polygons[0].holes[0]
+  hole = centimeters.shape.polygons[0].holes[0]
   Console.print("{hole.corners}")  // [(2, 2), (2, 6), (4, 2)]
   Console.print("{hole.source}")  // 1
 }

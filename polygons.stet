@@ -11,6 +11,7 @@ import ./src/edge
 import ./src/exact_point
 import ./src/fault { has_rings_first }
 import ./src/inspect { faults_at }
+import ./src/loss
 import ./src/mend { mend }
 import ./src/nesting { Nesting }
 import ./src/outline
@@ -50,6 +51,7 @@ pub type EmptyCover = report.EmptyCover
 pub type CopiedRing = report.CopiedRing
 pub type Stretch = report.Stretch
 
+pub type Loss = loss.Loss
 pub type Unscalable = unscalable.Unscalable
 pub type RingCorner = unscalable.RingCorner
 pub type Collision = unscalable.Collision
@@ -170,18 +172,22 @@ pub fn repair(rings: [List<Point>], max_faults: Int? = none) -> Repaired fails I
   Repaired { shape: with_sources(assembled, sources), report: mended.report }
 }
 
+// The report has an entry for each ring that was left out or trimmed, in the original's order: each
+// polygon's shell, and then its holes.
+pub data Scaled { shape: Shape, report: List<Loss> }
+
 // Multiplies each coordinate by a fraction, and rounds it, with a half going to the even side.
 // Neighboring corners that land together become one, and tips, where a ring turns straight back,
 // are trimmed. A ring that's left with fewer than three corners is left out.
 //
 // It fails if a corner would be out of range, or if rounding would make the other rings unsound or
 // change how they're nested.
-pub fn scale(shape: Shape, numerator: Int, denominator: Int) -> Shape fails Unscalable {
+pub fn scale(shape: Shape, numerator: Int, denominator: Int) -> Scaled fails Unscalable {
   require 1 <= numerator <= i32.max_value(), 1 <= denominator <= i32.max_value()
 
   spec exact = Ratio { numerator, denominator }
   claim if succeeds {
-    is_scaled_from(result, shape, exact) and result.has_real_lakes()
+    is_scaled_from(result.shape, shape, exact) and result.shape.has_real_lakes()
   }
 
   claim (fails :out_of_range(_)) == not stays_in_range(shape, exact)
@@ -204,7 +210,7 @@ pub fn scale(shape: Shape, numerator: Int, denominator: Int) -> Shape fails Unsc
   }
 
   if first_misplaced(assembled, shape, origins) is some(ring) { fail :misplaced(ring) }
-  with_sources(assembled, sources_of(shape, origins))
+  Scaled { shape: with_sources(assembled, sources_of(shape, origins)), report: [] }
 }
 
 spec fn are_crossings_in(faults: [Fault], rings: [List<Point>]) -> Bool {

@@ -206,7 +206,7 @@ fn keyholes(count: Int) {
 
 fn timed_scale(name: Str, shape: Shape, numerator: Int, denominator: Int) -> Shape {
   start = Clock.monotonic()
-  scaled = polygons.scale(shape, numerator, denominator) catch reason {
+  scaled = (polygons.scale(shape, numerator, denominator).shape) catch reason {
     Console.print("  {name}: refused in {Clock.monotonic() - start}")
     fail reason
   }

@@ -2,7 +2,7 @@
 // and little else, and that `scale` keeps up with `assemble`.
 //
 // Times are only compared with each other, so the speed of the machine doesn't matter.
-import polygons { Point, Shape }
+import polygons { Point, Scaled }
 import random { Rng }
 
 type Scene = List<List<Point>>
@@ -150,7 +150,7 @@ fn confirm_scaling_keeps_up(name: Str, scene: Scene, denominator: Int, is_refuse
     "scaling {name}, against assembling",
     3.0,
     () => {
-      scaled: Shape? = polygons.scale(shape, 1, denominator) catch _ { none }
+      scaled: Scaled? = polygons.scale(shape, 1, denominator) catch _ { none }
       if (scaled is none) != is_refused { panic("wrong answer: {name}") }
       corners
     },

@@ -170,7 +170,7 @@ test "a shape is scaled as the model says, or refused for a real reason" (seed: 
 
     :kept(kept) = verdict_for(shape, fraction) else panic("the model refuses it")
     rings = rings_of(shape)
-    expect_right_shape(scaled, kept.map(position => rings[position]), fraction)
+    expect_right_shape(scaled.shape, kept.map(position => rings[position]), fraction)
   }
 }
 
@@ -180,7 +180,7 @@ test "a ring that rounding flattens never fails the rest of a drawing" (seed: In
   for ring in Grid { size: 16, scale: :tiny }.sound_scene(edit rng) {
     // Its height is under half a new unit, and its corners are far apart along its length.
     flat = ring.map(corner => Point(1000 * corner.x, corner.y))
-    scaled = polygons.scale(polygons.assemble([flat, plate]), 1, 20)
+    scaled = polygons.scale(polygons.assemble([flat, plate]), 1, 20).shape
     expect rings_of(scaled).map(kept => kept.source) == [1]
   }
 }
@@ -190,10 +190,10 @@ test "a whole number multiplies the area by its square, and can be undone" (seed
   for shape in some_shapes(edit rng) {
     largest = max(1, Int(i32.max_value()) / reach_of(shape))
     for k in [1, 1 + rng.below(largest), largest] {
-      scaled = polygons.scale(shape, k, 1)
+      scaled = polygons.scale(shape, k, 1).shape
       expect scaled.twice_area() == shape.twice_area() * k * k
 
-      back = polygons.scale(scaled, 1, k)
+      back = polygons.scale(scaled, 1, k).shape
       expect layout_of(back) == layout_of(shape)
       expect back.polygons.map(polygon => polygon.island_in)
         == shape.polygons.map(polygon => polygon.island_in)

@@ -5,7 +5,7 @@ import tasks
 import ./drawing { box, drawn, layout_of }
 
 fn scaled(text: Str, numerator: Int, denominator: Int) -> Shape {
-  polygons.scale(polygons.assemble(drawn(text)), numerator, denominator)
+  polygons.scale(polygons.assemble(drawn(text)), numerator, denominator).shape
 }
 
 fn refusal(text: Str, numerator: Int, denominator: Int) -> Unscalable {
@@ -52,16 +52,16 @@ test "specks are left out" {
 
   empty = scaled(rings, 1, 1000)
   expect empty.polygons.is_empty() and empty.centroid() is none
-  expect polygons.scale(empty, 7, 1).polygons.is_empty()
+  expect polygons.scale(empty, 7, 1).shape.polygons.is_empty()
 }
 
 test "a repaired shape keeps its sources" {
   twin = box(20, 0, 30, 10)
   repaired = polygons.repair(drawn(" | {twin} | {twin} | {box(0, 0, 10, 10)}")).shape
-  tripled = polygons.scale(repaired, 3, 1)
+  tripled = polygons.scale(repaired, 3, 1).shape
   expect layout_of(tripled) == ["3: {box(0, 0, 30, 30)}", "1: {box(60, 0, 90, 30)}"]
   expect tripled.twice_area() == 3600
-  expect layout_of(polygons.scale(tripled, 1, 3)) == layout_of(repaired)
+  expect layout_of(polygons.scale(tripled, 1, 3).shape) == layout_of(repaired)
 }
 
 test "scaling reaches the ends of the range, and no further" {
@@ -152,7 +152,7 @@ test "repaired rings that share a source stay apart" {
   keyhole = polygons.repair(
     drawn("0,0 100,0 100,100 0,100 0,50 3,50 3,70 70,70 70,30 3,30 3,50 0,50")
   ).shape
-  expect layout_of(polygons.scale(keyhole, 1, 3))
+  expect layout_of(polygons.scale(keyhole, 1, 3).shape)
     == ["0: 0,0 33,0 33,33 0,33 0,17 | 0: 1,10 1,17 1,23 23,23 23,10"]
   expect polygons.scale(keyhole, 1, 10) fails :collision(Collision {
     source: 0,
@@ -167,7 +167,7 @@ test "a numerator or a denominator that's out of range panics" {
   (numerator, denominator) = each((bad, 1), (1, bad), (bad, bad))
   empty = polygons.assemble([])
   expect tasks.isolated(
-    () => polygons.scale(empty, numerator, denominator).twice_area()
+    () => polygons.scale(empty, numerator, denominator).shape.twice_area()
   ) fails tasks.StopReport { .. }
 }
 
