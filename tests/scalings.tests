@@ -1,5 +1,5 @@
 // Scalings whose answers are known.
-import polygons { Collision, HoleId, Point, RingCorner, Shape, Unscalable }
+import polygons { Collision, HoleId, Point, RingCorner, Scaled, Shape, Unscalable }
 import sim
 import tasks
 import ./drawing { box, drawn, layout_of }
@@ -211,4 +211,43 @@ test "a collision's corner is traced back past the tips that were trimmed" {
 test "a finger that's trimmed doesn't run into its neighbor" {
   expect layout_of(scaled("{thin_finger} | {box(130, 54, 180, 90)}", 1, 10))
     == ["0: 0,0 10,0 10,5 10,10 0,10", "1: {box(13, 5, 18, 9)}"]
+}
+
+fn report_of(text: Str, numerator: Int, denominator: Int) -> List<Text> {
+  report = polygons.scale(polygons.assemble(drawn(text)), numerator, denominator).report
+  report.map(loss => loss.text())
+}
+
+test "a slot that closes is reported" {
+  plate = box(0, 0, 100_000, 100)
+  narrow = "{plate} | {box(10, 35, 99_990, 45)}"
+  expect layout_of(scaled(narrow, 1, 10)) == ["0: {box(0, 0, 10_000, 10)}"]
+  expect report_of(narrow, 1, 10) == ["ring 1 was left out, at (10, 35)"]
+
+  wide = "{plate} | {box(10, 35, 99_990, 55)}"
+  expect layout_of(scaled(wide, 1, 10)) == ["0: {box(0, 0, 10_000, 10)} | 1: 1,4 1,6 9999,6 9999,4"]
+  expect report_of(wide, 1, 10) == []
+}
+
+test "specks are reported in the original shape's order" {
+  expect report_of(specks, 1, 10) == [
+    "ring 2 was left out, at (41, 41)",
+    "ring 0 was left out, at (200, 0)",
+    "ring 3 was left out, at (300, 0)",
+  ]
+}
+
+test "a trimmed ring is reported once, and merging alone isn't" {
+  expect report_of(sharp_triangle, 1, 10) == ["ring 0 was trimmed, at (0, 0)"]
+  expect report_of(sharp_triangle, 2, 1) == []
+  expect report_of(thin_finger, 1, 10) == ["ring 0 was trimmed, at (170, 53)"]
+  expect report_of("0,50 4,0 50,0 100,0 102,3 100,50", 1, 10) == []
+}
+
+test "rings that share a source are reported apart" {
+  keyhole = "0,0 100,0 100,100 0,100 0,50 30,50 30,53 70,53 70,50 30,50 0,50"
+  Scaled { shape, report } = polygons.scale(polygons.repair(drawn(keyhole)).shape, 1, 10)
+  expect layout_of(shape) == ["0: {box(0, 0, 10, 10)} 0,5"]
+  expect report == [:left_out(RingCorner { source: 0, corner: Point(30, 50) })]
+  expect report[0].at().to_point() == Point(30, 50)
 }
