@@ -11,7 +11,7 @@ import ./src/edge
 import ./src/exact_point
 import ./src/fault { has_rings_first }
 import ./src/inspect { faults_at }
-import ./src/loss
+import ./src/loss { times_left_out }
 import ./src/mend { mend }
 import ./src/nesting { Nesting }
 import ./src/outline
@@ -188,6 +188,14 @@ pub fn scale(shape: Shape, numerator: Int, denominator: Int) -> Scaled fails Uns
   spec exact = Ratio { numerator, denominator }
   claim if succeeds {
     is_scaled_from(result.shape, shape, exact) and result.shape.has_real_lakes()
+  }
+
+  // Each ring is either kept or reported as left out, and never both. They're counted, since a
+  // repaired shape's rings can share a source.
+  claim every source: Int {
+    if succeeds {
+      result.shape.uses_of(source) + times_left_out(result.report, source) == shape.uses_of(source)
+    }
   }
 
   claim (fails :out_of_range(_)) == not stays_in_range(shape, exact)

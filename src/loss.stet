@@ -21,3 +21,7 @@ pub fn Loss.at(self) -> ExactPoint {
     :left_out(found) | :trimmed(found) => ExactPoint.of(found.corner)
   }
 }
+
+pub spec fn times_left_out(report: [Loss], source: Int) -> Int {
+  report.count(loss => loss is :left_out(found) and found.source == source)
+}

@@ -1,11 +1,11 @@
 // Scaling's rules in NOTES.md, tried on random shapes.
-import polygons { Collision, Point, Ring, RingCorner, Shape, Unscalable }
+import polygons { Collision, Loss, Point, Ring, RingCorner, Scaled, Shape, Unscalable }
 import random { Rng }
 import ./doubled_scenes { grow_scene }
 import ./drawing { layout_of }
 import ./model
 import ./rules { expect_right_nesting, expect_rings_in_order, rings_of }
-import ./scale_model { Fraction, Verdict, bends_of, is_near, verdict_on }
+import ./scale_model { Fraction, Verdict, bends_of, is_near, tips_of, verdict_on }
 import ./scenes { Grid, fan_scene, fits, redrawn }
 
 // Returns thin triangles along one slanted line. In tenths, they often vanish, turn over, or jump
@@ -121,6 +121,27 @@ fn expect_right_shape(scaled: Shape, kept: [Ring], fraction: Fraction) {
   }
 }
 
+fn expect_right_report(report: [Loss], rings: [Ring], fraction: Fraction) {
+  changed = rings.filter(ring => {
+    rounded = fraction.rounded(ring.corners)
+    rounded.size < 3 or not tips_of(rounded).is_empty()
+  })
+
+  expect report.size == changed.size
+  for i, ring in changed {
+    if fraction.scaled(ring.corners).size < 3 {
+      expect report[i] == :left_out(RingCorner { source: ring.source, corner: ring.corners[0] })
+      continue
+    }
+
+    :trimmed(RingCorner { source, corner }) = report[i] else panic("the ring was kept")
+    rounded = fraction.rounded(ring.corners)
+    expect source == ring.source and ring.corners.has(corner)
+    expect tips_of(rounded).any(tip => fraction.landing(corner) == rounded[tip])
+    expect report[i].at().to_point() == corner
+  }
+}
+
 // The rings that are named have to be unsound once scaled, and the corner near to both. Rounding
 // can add √2 new units to that distance three times: in the gap, the crossing and the way back.
 fn is_real(collision: Collision, rings: [Ring], fraction: Fraction) -> Bool {
@@ -171,6 +192,7 @@ test "a shape is scaled as the model says, or refused for a real reason" (seed: 
     :kept(kept) = verdict_for(shape, fraction) else panic("the model refuses it")
     rings = rings_of(shape)
     expect_right_shape(scaled.shape, kept.map(position => rings[position]), fraction)
+    expect_right_report(scaled.report, rings, fraction)
   }
 }
 
@@ -190,8 +212,8 @@ test "a whole number multiplies the area by its square, and can be undone" (seed
   for shape in some_shapes(edit rng) {
     largest = max(1, Int(i32.max_value()) / reach_of(shape))
     for k in [1, 1 + rng.below(largest), largest] {
-      scaled = polygons.scale(shape, k, 1).shape
-      expect scaled.twice_area() == shape.twice_area() * k * k
+      Scaled { shape: scaled, report } = polygons.scale(shape, k, 1)
+      expect scaled.twice_area() == shape.twice_area() * k * k and report == []
 
       back = polygons.scale(scaled, 1, k).shape
       expect layout_of(back) == layout_of(shape)
