@@ -14,7 +14,8 @@ None.
 8. Assembling accepts the repaired rings, with the same area and locations. Repairing them again gives the same rings and an empty report.
 9. Every corner of a scaled shape is a corner of the original, multiplied exactly and rounded to the nearest whole number, with a half going to the even side.
 10. Scaling by a whole number k, where the corners stay in range, multiplies twice the area by exactly k times k. Scaling that by 1/k gives back the original rings, with their sources.
-11. A scaled shape is as sound as an assembled one. Each ring keeps its source, and stays the shell, hole or island that it was.
+11. A scaled shape is as sound as an assembled one. Each ring that's kept has its source, and stays the shell, hole or island that it was.
+12. Each ring of the original is either in the scaled shape or reported as left out, and never both.
 
 ## Other rules
 - A coordinate is an `i32`, over its whole range.
@@ -45,6 +46,7 @@ Repair:
 Scaling:
 - The numerator and the denominator are each from 1 to 2,147,483,647. Anything else is the caller's bug, and panics.
 - Neighboring corners that land on the same point become one. Then tips are trimmed, and a ring that's left with fewer than three corners is left out. A corner in the middle of a straight side stays, unless trimming makes it a tip. Where the order of trimming decides that, it goes along the ring from its first corner.
+- A trimmed ring is marked at the first tip that was removed.
 - Scaling never repairs. If rounding spoils the trimmed rings, or puts a hole in another shell or an island in another hole, it fails.
 - Order, first corners and direction follow the new corners, so a thin ring that rounding turns over is kept. Rings may come to touch at single points, even if that cuts a repaired polygon in two.
 - A failure gives one reason, with a corner of the original and the source of a ring that has it. It's the first of these that applies:

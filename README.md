@@ -76,7 +76,7 @@ The report is a list of `Discard`s: the dropped rings in input order, and then t
 `repair` refuses with the crossings and corner crossings that `assemble` would list, and `max_faults` counts only those. If there are none, it refuses only a `tangle`, and lists just one.
 
 ## Scaling
-`scale(shape, numerator, denominator)` multiplies an assembled or repaired shape by a fraction, and returns a new one. Each of the two has to be from 1 to 2,147,483,647, or the call panics.
+`scale(shape, numerator, denominator)` multiplies an assembled or repaired shape by a fraction, and returns a new `Shape`, with a report of what was too thin to keep. The numerator and the denominator each have to be from 1 to 2,147,483,647, or the call panics.
 
 ```stet
 import local/polygons { Point }
@@ -84,7 +84,8 @@ import local/polygons { Point }
 fn main() {
   plate: List<Point> = [Point(0, 0), Point(104, 0), Point(104, 96), Point(0, 96)]
   slot: List<Point> = [Point(15, 25), Point(44, 25), Point(15, 55)]
-  millimeters = polygons.assemble([plate, slot], max_faults: 100)
+  scratch: List<Point> = [Point(60, 10), Point(90, 10), Point(90, 13)]
+  millimeters = polygons.assemble([plate, slot, scratch], max_faults: 100)
 
   centimeters = polygons.scale(millimeters, 1, 10) catch reason {
     Console.print("{reason}, so mark {reason.at()}")
@@ -94,10 +95,20 @@ fn main() {
   hole = centimeters.shape.polygons[0].holes[0]
   Console.print("{hole.corners}")  // [(2, 2), (2, 6), (4, 2)]
   Console.print("{hole.source}")  // 1
+  for loss in centimeters.report {
+    Console.print("{loss}")  // ring 2 was left out, at (60, 10)
+  }
 }
 ```
 
 Each coordinate is multiplied exactly and rounded, with a half going to the even side. Neighboring corners that land on the same point become one. A *tip* is a rounded corner where the ring turns straight back along the way it came, as it does at a sharp corner or in a thin finger. Tips are *trimmed* until there's none, and a ring that's left with fewer than three corners is left out. Every other ring keeps its `source`, and stays the shell, hole or island that it was. Order, first corners and direction follow the new corners.
+
+The report is a list of `Loss`es, with one for each ring that was left out or trimmed. They're in the original shape's order: each polygon's shell, and then its holes. Each prints as a sentence, and holds the ring's `source` and a `corner` of the original drawing, which is also its `at()`. **A ring that's left out can be long, so read the report.** Merging neighbors alone isn't reported.
+
+| Loss | What happened to the ring | Its corner |
+|-|-|-|
+| `left_out` | It isn't in the scaled shape. | The ring's first. |
+| `trimmed` | It was kept, but lost some tips. | One that landed on a removed tip. |
 
 **Rounding can spoil a sound shape, and then scaling fails.** That can happen wherever outlines touch or come within about one new unit of each other, and never with a whole number. **Trimming only removes tips.** A neck that closes between two wider parts has none, so it's still a collision, and so is a gap that closes between two rings. Corners that are out of range are found before trimming, and collisions and misplaced rings after it.
 

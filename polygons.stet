@@ -3,7 +3,7 @@
 // `assemble` takes rings in any order and direction. It returns polygons that report their area and
 // centroid and where a point lies, or fails with a list of located faults. `repair` does the same
 // for outlines that are doubled up, and reports what it threw away. `scale` converts a shape to
-// other units.
+// other units, and reports what was too thin to keep.
 
 pub module
 
@@ -212,13 +212,13 @@ pub fn scale(shape: Shape, numerator: Int, denominator: Int) -> Scaled fails Uns
   ratio = Ratio { numerator, denominator }
   if least_out_of_range(shape, ratio) is some(corner) { fail :out_of_range(corner) }
 
-  Draft { rings, origins } = draft_of(shape, ratio)
+  Draft { rings, origins, report } = draft_of(shape, ratio)
   assembled = assemble(rings, max_faults: 1) catch invalid {
     fail :collision(collision_of(invalid.faults[0], shape, ratio, origins))
   }
 
   if first_misplaced(assembled, shape, origins) is some(ring) { fail :misplaced(ring) }
-  Scaled { shape: with_sources(assembled, sources_of(shape, origins)), report: [] }
+  Scaled { shape: with_sources(assembled, sources_of(shape, origins)), report }
 }
 
 spec fn are_crossings_in(faults: [Fault], rings: [List<Point>]) -> Bool {

@@ -2,6 +2,7 @@
 // back to the original.
 import ./edge { Edge }
 import ./fault { Contact, Crossing, Fault, Overlap }
+import ./loss { Loss }
 import ./point { Point }
 import ./ratio { Ratio }
 import ./ring { Ring }
@@ -10,7 +11,7 @@ import ./trim { Trimmed, trim }
 import ./unscalable { Collision, RingCorner }
 
 // The rings that are large enough to keep. `rings[i]` is `origins[i]`, rounded and trimmed.
-pub data Draft { rings: List<List<Point>>, origins: List<RingId> }
+pub data Draft { rings: List<List<Point>>, origins: List<RingId>, report: List<Loss> }
 
 // Says whether each scaled ring takes its source and all of its corners from one of the original's.
 pub spec fn is_scaled_from(scaled: Shape, shape: Shape, ratio: Ratio) -> Bool {
@@ -90,12 +91,20 @@ pub fn draft_of(shape: Shape, ratio: Ratio) -> Draft {
     shape.has_ring(origin) and come_from(result.rings[i], shape.ring(origin).corners, ratio)
   }
 
-  var draft = Draft { rings: [], origins: [] }
+  var draft = Draft { rings: [], origins: [], report: [] }
   for id in shape.ring_ids() {
-    corners = scaled_corners(shape.ring(id), ratio).corners
-    if corners.size >= 3 {
-      draft.rings.push(corners.map(corner => corner.at))
-      draft.origins.push(id)
+    ring = shape.ring(id)
+    Trimmed { corners, tip } = scaled_corners(ring, ratio)
+    if corners.size < 3 {
+      draft.report.push(:left_out(RingCorner { source: ring.source, corner: ring.corners[0] }))
+      continue
+    }
+
+    draft.rings.push(corners.map(corner => corner.at))
+    draft.origins.push(id)
+    if tip is some(position) {
+      corner = ring.corners[position]
+      draft.report.push(:trimmed(RingCorner { source: ring.source, corner }))
     }
   }
 

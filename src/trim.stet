@@ -5,7 +5,7 @@ import ./point { Point, turn }
 // `last`.
 pub data Corner { at: Point, first: Size, last: Size }
 
-// `tip` is the position of a point that was removed as one, if any was.
+// `tip` is the position of the first point that was removed as one, if any was.
 pub data Trimmed { corners: List<Corner>, tip: Size? }
 
 // Merges neighbors that coincide, and removes tips until there's none, or fewer than three corners.
@@ -15,7 +15,7 @@ pub fn trim(points: [Point]) -> Trimmed {
   var corners = List<Corner>(), tip: Size? = none
   for position, at in points {
     while corners is [.., before, last] and is_tip(before.at, last.at, at) {
-      tip = last.first
+      tip = tip else last.first
       _ = corners.pop()
     }
 
@@ -34,10 +34,10 @@ pub fn trim(points: [Point]) -> Trimmed {
       corners[start].first = last.first
       _ = corners.pop()
     } else if is_tip(corners[corners.size - 2].at, last.at, first.at) {
-      tip = last.first
+      tip = tip else last.first
       _ = corners.pop()
     } else if is_tip(last.at, first.at, corners[start + 1].at) {
-      tip = first.first
+      tip = tip else first.first
       start += 1
     } else {
       break

@@ -240,7 +240,7 @@ test "specks are reported in the original shape's order" {
 test "a trimmed ring is reported once, and merging alone isn't" {
   expect report_of(sharp_triangle, 1, 10) == ["ring 0 was trimmed, at (0, 0)"]
   expect report_of(sharp_triangle, 2, 1) == []
-  expect report_of(thin_finger, 1, 10) == ["ring 0 was trimmed, at (170, 53)"]
+  expect report_of(thin_finger, 1, 10) == ["ring 0 was trimmed, at (200, 50)"]
   expect report_of("0,50 4,0 50,0 100,0 102,3 100,50", 1, 10) == []
 }
 
