@@ -106,11 +106,24 @@ test "an island is found in a hole that no one ring drew" {
     == [(1, none), (0, HoleId { polygon: 0, hole: 0 })]
 }
 
-test "a spike along another ring's border stays there, and can be its source" {
+test "a spike along another ring's border stays there, but isn't its source" {
   result = repaired("0,0 2,0 6,0 2,0 0,2 | {box(4, 0, 8, 4)}")
-  expect result.layout() == ["0: 0,0 2,0 0,2", "0: 4,0 6,0 8,0 8,4 4,4"]
+  expect result.layout() == ["0: 0,0 2,0 0,2", "1: 4,0 6,0 8,0 8,4 4,4"]
   expect result.lines()
     == ["the stretch from (2, 0) to (4, 0) was removed from ring 0 edge 1 (2, 0)-(6, 0)"]
+}
+
+test "a parcel keeps its source when a neighbor's spike reaches it" {
+  result = repaired("0,0 21,0 10,0 10,10 0,10 | {box(20, 0, 30, 10)}")
+  expect result.lines()
+    == ["the stretch from (10, 0) to (20, 0) was removed from ring 0 edge 0 (0, 0)-(21, 0)"]
+  expect result.layout() == ["0: {box(0, 0, 10, 10)}", "1: 20,0 21,0 30,0 30,10 20,10"]
+}
+
+test "a hole keeps its source when it lies along another ring's cut" {
+  keyhole = "0,0 10,0 10,10 0,10 0,5 3,5 3,7 7,7 7,3 3,3 3,5 0,5"
+  expect repaired("{keyhole} | {box(1, 5, 2, 6)}").layout()
+    == ["0: {box(0, 0, 10, 10)} 0,5 | 1: 1,5 1,6 2,6 2,5 | 0: 3,3 3,5 3,7 7,7 7,3"]
 }
 
 test "a scrap that passes through an outline is only refused if assembling lists a crossing" {
