@@ -83,6 +83,17 @@ fn Survey.cover(self, ring: Size) -> List<Bool> { @windings[ring].map(count => c
 
 pub fn Survey.covers_nothing(self, ring: Size) -> Bool { not @cover(ring).has(true) }
 
+// Returns the pieces that have a ring's cover on just one side.
+pub fn Survey.boundary_of(self, ring: Size) -> Set<Piece> {
+  cover = @cover(ring)
+  var boundary = Set<Piece>()
+  for i, piece in @pieces {
+    if cover[2 * i] != cover[2 * i + 1] { boundary.add(piece) }
+  }
+
+  boundary
+}
+
 // Returns the first ring that covers the same, which may be this one.
 pub fn Survey.original_of(self, ring: Size) -> Size {
   cover = @cover(ring)

@@ -98,13 +98,13 @@ fn is_connected(polygon: Polygon) -> Bool {
 
 fn expect_right_rings(scene: [List<Point>], survey: Survey, shape: Shape) {
   kept = survey.kept()
-  drawn = scene.map(ring => Set.of(pieces_of(ring, survey.corners)))
+  boundaries = List.filled_by(scene.size, ring => survey.boundary_of(ring))
   var border = List<(Point, Point)>()
   for ring in rings_of(shape) {
     expect model.is_simple(ring.corners) and ring.corners.all(corner => survey.corners.has(corner))
 
     pieces = Set.of(pieces_of(ring.corners, survey.corners))
-    expect ring.source == kept.first_where(source => drawn[source].has_any(pieces))
+    expect ring.source == kept.first_where(source => boundaries[source].has_any(pieces))
     for (from, to) in segments_of(ring.corners) {
       border.append(cut(from, to, survey.corners)
         .map(((a, b)) => if from < to { (a, b) } else { (b, a) }))
@@ -167,6 +167,25 @@ test "the way that rings were drawn changes no corner of their repair" (seed: In
   scene = grow_scene(edit rng).accepted
   expect layout(polygons.repair(redrawn(edit rng, scene)).shape)
     == layout(polygons.repair(scene).shape)
+}
+
+// Each parcel has a spike that runs back and forth along their baseline, past any of the others.
+test "parcels that lie apart have their own sources, wherever their spikes go" (seed: Int) {
+  var rng = random.new(seed)
+  count = 2 + rng.below(4)
+  parcels: List<List<Point>> = List.filled_by(count, i => {
+    (left, far) = (i32(4 * i), i32(rng.below(4 * count)))
+    [Point(left, 0), Point(far, 0), Point(left + 2, 0), Point(left, 2)]
+  })
+
+  scene = redrawn(edit rng, parcels)
+  shape = polygons.repair(scene).shape
+  expect shape.polygons.size == count
+  for polygon in shape.polygons {
+    expect polygon.shell.corners.any(
+      corner => corner.y == 2 and scene[polygon.shell.source].has(corner)
+    )
+  }
 }
 
 test "sound rings come back as assembling gives them, unless a polygon is cut apart" (seed: Int) {
