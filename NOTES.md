@@ -39,7 +39,7 @@ Repair:
 - A ring that covers nothing is dropped, and so is one that covers exactly what an earlier ring does. The shape is what an odd number of the rest cover.
 - Each polygon is one connected piece, and no ring touches itself. Sound rings come back as assembling gives them, unless they cut a polygon apart.
 - Every corner is one of mine. One in the middle of a straight side stays if an edge along that side ends there. A dropped copy's edges count too, so that it doesn't matter which copy came first.
-- A ring's source is the first kept ring that runs along some stretch of it, even with a spike or a cut.
+- A ring's source is the first kept ring whose cover has its boundary along some stretch of it. Spikes and cuts don't count.
 - The report lists the dropped rings in input order, and then the stretches of kept rings' edges that aren't border, by their left ends and then their right. No two overlap, and each names an edge of a kept ring that contains it.
 - A dropped ring is marked at its first point, so an empty one has no place. A stretch is marked at its left end.
 

@@ -63,7 +63,7 @@ A ring *covers* the area that it winds around, in either direction, once or seve
 
 **A ring that exactly fills a hole's ring counts as its copy.** It's dropped, and the hole stays empty. To fill a hole, leave out both rings.
 
-Each polygon is one connected piece, and no ring touches itself. Every corner is one of yours, and some may be in the middle of a straight side. A ring's `source` is the first kept ring that runs along some stretch of it, so several may have the same one.
+Each polygon is one connected piece, and no ring touches itself. Every corner is one of yours, and some may be in the middle of a straight side. A ring's `source` is the first kept ring whose cover has its boundary along some stretch of it, so several may have the same one. Spikes and cuts don't count.
 
 The report is a list of `Discard`s: the dropped rings in input order, and then the stretches from left to right. Like a fault, each prints as a sentence and has an `at()`.
 

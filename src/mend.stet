@@ -43,8 +43,8 @@ fn sift(rings: [List<Point>]) -> Sifted fails Tangle {
   Sifted { kept, dropped }
 }
 
-// Returns weightless strokes. Those of kept rings name the stretches that they run along. A copy's
-// only cut them, so that the corners don't depend on which of two copies came first.
+// Returns weightless strokes. Those of kept rings name the stretches that are removed. A copy's
+// only cut stretches, so that the corners don't depend on which of two copies came first.
 fn edge_strokes(kept: [Cover], dropped: [Discard], rings: [List<Point>]) -> List<Stroke> {
   var strokes = List<Stroke>()
   for cover in kept {
@@ -63,7 +63,8 @@ fn edge_strokes(kept: [Cover], dropped: [Discard], rings: [List<Point>]) -> List
   strokes
 }
 
-// Returns the stretches where inside meets outside, as the pieces that `trace_rings` takes.
+// Returns the stretches where inside meets outside, as the pieces that `trace_rings` takes. Only
+// the covers' sides have weight, so no spike or cut is a piece's source.
 fn border_of(stretches: [Stroke]) -> List<Edge> {
   var pieces = List<Edge>()
   for Stroke { left, right, weight, edge } in stretches {

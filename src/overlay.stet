@@ -13,7 +13,8 @@ pub fn Stroke.of(edge: Edge) -> Stroke {
 }
 
 // Cuts the strokes wherever another on the same line ends, and returns each stretch once. It has
-// the total weight of the strokes along it, and whichever of their edges is first in the input.
+// the total weight of the strokes along it, and whichever of their edges is first in the input. If
+// that total isn't 0, weightless strokes are passed over, as they had no part in it.
 //
 // The stretches of one line come together, from left to right. There are fewer than two for each
 // stroke, however deep the stacks are.
@@ -47,21 +48,32 @@ fn overlay_row(row: [Stroke]) -> List<Stroke> {
 
   ends.sort_by_int(end => sort_key(end.at))
 
-  // An edge that has ended stays in the heap until it comes to the top.
-  var stretches = List<Stroke>(), named = Heap<Stroke>(), depth = 0, weight = 0
+  var stretches = List<Stroke>(), depth = 0, weight = 0
+  var named = Heap<Stroke>(), weighted = Heap<Stroke>()
   for i, End { at, stroke: position } in ends {
     stroke = row[position]
     change = if at == stroke.left { 1 } else { -1 }
     depth += change
     weight += change * stroke.weight
-    if at == stroke.left and stroke.edge is not none { named.push(stroke, has_earlier_edge) }
+    if at == stroke.left and stroke.edge is not none {
+      named.push(stroke, has_earlier_edge)
+      if stroke.weight != 0 { weighted.push(stroke, has_earlier_edge) }
+    }
+
     if depth == 0 or ends[i + 1].at == at { continue }
 
-    while named.peek() is some(first) and first.right <= at { named.pop(has_earlier_edge) }
-    stretches.push(Stroke { left: at, right: ends[i + 1].at, weight, edge: named.peek()?.edge })
+    edge = if weight == 0 { first_edge(edit named, at) } else { first_edge(edit weighted, at) }
+    stretches.push(Stroke { left: at, right: ends[i + 1].at, weight, edge })
   }
 
   stretches
+}
+
+// Returns the earliest edge that goes on past a point. One that has ended stays in the heap until
+// it comes to the top.
+fn first_edge(edit strokes: Heap<Stroke>, at: Point) -> Edge? {
+  while strokes.peek() is some(first) and first.right <= at { strokes.pop(has_earlier_edge) }
+  strokes.peek()?.edge
 }
 
 fn has_earlier_edge(a: Stroke, b: Stroke) -> Bool {

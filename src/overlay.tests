@@ -22,7 +22,12 @@ fn Stroke.contains(self, other: Stroke) -> Bool {
 
 test "each stretch adds up the strokes along it" (points: List<(Small, Small)>) {
   strokes = edges_of(0, points.map(((x, y)) => Point(x, y))).map(edge => {
-    if edge.index % 3 == 0 { Stroke { ..Stroke.of(edge), edge: none } } else { Stroke.of(edge) }
+    stroke = Stroke.of(edge)
+    Stroke {
+      ..stroke,
+      weight: if edge.index % 4 == 1 { 0 } else { stroke.weight },
+      edge: if edge.index % 3 == 0 { none } else { stroke.edge },
+    }
   })
 
   stretches = overlay(strokes)
@@ -30,7 +35,8 @@ test "each stretch adds up the strokes along it" (points: List<(Small, Small)>) 
     along = strokes.filter(stroke => stroke.contains(stretch))
     expect not along.is_empty() and stretch.left < stretch.right
     expect stretch.weight == along.sum(stroke => stroke.weight)
-    expect stretch.edge == along.filter_map(stroke => stroke.edge).first()
+    counted = along.filter(stroke => stretch.weight == 0 or stroke.weight != 0)
+    expect stretch.edge == counted.filter_map(stroke => stroke.edge).first()
   }
 
   // The stretches within a stroke run from one of its ends to the other, with no gap or overlap.
