@@ -1,7 +1,9 @@
 // Locates many points in large shapes, and checks that the size of a shape makes little difference.
 //
 // Times are only compared with each other, so the speed of the machine doesn't matter.
-import polygons { Location, Point }
+import math { tau }
+import polygons { Location, Point, Shape }
+import random { Rng }
 
 type Scene = List<List<Point>>
 
@@ -21,27 +23,121 @@ fn dotted_square(side: Int, step: Int) -> List<Point> {
     + List.filled_by(count, i => at(0, side - i * step))
 }
 
-// Locates a grid of a million points, which may take ten times as long as assembling did.
-// `expected` has how many are inside, on the border and outside.
+// Locates a square grid of points, and returns how many are inside, on the border and outside. That
+// may take ten times as long as making the shape did.
+fn survey(name: Str, making: Duration, side: Int, locate: fn(Int, Int) -> Location) -> [Int; 3] {
+  start = Clock.monotonic()
+  var counts = [0; 3]
+  for a in 0..side {
+    for b in 0..side { counts[Int(locate(a, b))] += 1 }
+    if Clock.monotonic() - start > making * 10 {
+      Console.print("{name}: only {(a + 1) * side} points in {Clock.monotonic() - start}")
+      panic("too slow")
+    }
+  }
+
+  Console.print("{name}: made in {making}, and {side * side} points in {Clock.monotonic() - start}")
+  counts
+}
+
 fn confirm_counts(name: Str, scene: Scene, spacing: Int, expected: [Int; 3]) {
   start = Clock.monotonic()
   shape = polygons.assemble(scene)
-  assembled = Clock.monotonic()
-  var counts = [0; 3]
-  for a in 0..1000 {
-    for b in 0..1000 {
-      location: Location = shape.locate(at(a * spacing, b * spacing))
-      counts[Int(location)] += 1
-    }
+  counts = survey(name, Clock.monotonic() - start, 1000, (a, b) => {
+    shape.locate(at(a * spacing, b * spacing))
+  })
 
-    if Clock.monotonic() - assembled > (assembled - start) * 10 { panic("too slow: {name}") }
-  }
-
-  Console.print("{name}: a million points in {Clock.monotonic() - assembled}")
   if counts != expected { panic("wrong locations: {name}") }
 }
 
+// Each has about 100,000 corners, and lies mostly within the field.
+type Layout = scattered | column | strips | towns | lakes | coast | comb | coil
+
+const field = 1_000_000
+
+fn drawn(layout: Layout) -> Scene {
+  var rng = random.new(1)
+  match layout {
+    :scattered => scattered(edit rng, 160, 0, field)
+    :column => List.filled_by(25_000, i => box(rng.below(1000), 40 * i, 1000, 30))
+    :strips => List.filled_by(25_000, i => box(rng.below(field / 2), 40 * i, field / 2, 30))
+    // One is very far from the others.
+    :towns =>
+      [-2_000_000_000, 0, field / 2].flat_map(low => scattered(edit rng, 90, low, field / 9))
+    :lakes => scattered(edit rng, 120, field / 5, field / 2) + [coast(edit rng, 40_000)]
+    :coast => [coast(edit rng, 100_000)]
+    :comb => [comb(25_000)]
+    :coil => [coil(20, 2500)]
+  }
+}
+
+// Boxes of all sizes, each somewhere in its own cell of a square grid.
+fn scattered(edit rng: Rng, side: Int, low: Int, extent: Int) -> Scene {
+  cell = extent / side
+  List.filled_by(side * side, i => {
+    (width, height) = (1 + rng.below(cell - 2), 1 + rng.below(cell - 2))
+    left = low + cell * (i / side) + rng.below(cell - width)
+    box(left, low + cell * (i % side) + rng.below(cell - height), width, height)
+  })
+}
+
+fn from_middle(turns: F64, radius: Int) -> Point {
+  (x, y) = (F64(radius) * (turns * tau).cos(), F64(radius) * (turns * tau).sin())
+  at(field / 2 + x.to_int_clamped(-field, field), field / 2 + y.to_int_clamped(-field, field))
+}
+
+fn coast(edit rng: Rng, corners: Int) -> List<Point> {
+  List.filled_by(corners, i => from_middle(F64(i) / F64(corners), field / 2 - rng.below(500)))
+}
+
+fn comb(teeth: Int) -> List<Point> {
+  var ring: List<Point> = [at(field, -9), at(0, -9)]
+  for x in 0..field by field / teeth {
+    ring.extend([at(x, 0), at(x, field), at(x + 9, field), at(x + 9, 0)])
+  }
+
+  ring
+}
+
+// A band that winds out from the middle.
+fn coil(turns: Int, steps: Int) -> List<Point> {
+  pitch = field / 2 / (turns + 1)
+  sides = [0, pitch / 2].map(offset => List.filled_by(turns * steps, i => {
+    from_middle(F64(i) / F64(steps), pitch + offset + pitch * i / steps)
+  }))
+
+  sides[0] + sides[1].reversed()
+}
+
+type Maker = assemble | repair | scale
+
+fn made(maker: Maker, scene: Scene) -> Shape {
+  match maker {
+    :assemble => polygons.assemble(scene)
+    :repair => polygons.repair(scene).shape
+    :scale => polygons.scale(polygons.assemble(scene), 1, 1).shape
+  }
+}
+
+// Asks the shape, and then its first polygon and that one's shell, for 90,000 points each.
+fn confirm_quick(layout: Layout, maker: Maker) {
+  scene = drawn(layout)
+  start = Clock.monotonic()
+  shape = made(maker, scene)
+  making = Clock.monotonic() - start
+  name = "{maker.name} {layout.name}"
+  step = field / 300
+  polygon = shape.polygons[0]
+  _ = survey(name, making, 300, (a, b) => shape.locate(at(a * step, b * step)))
+  _ = survey("  polygon", making, 300, (a, b) => polygon.locate(at(a * step, b * step)))
+  _ = survey("  shell", making, 300, (a, b) => polygon.shell.locate(at(a * step, b * step)))
+}
+
 fn main() {
+  for layout in Layout.all {
+    for maker in Maker.all { confirm_quick(layout, maker) }
+  }
+
   boxes = List.filled_by(500 * 500, i => box(20 * (i / 500), 20 * (i % 500), 10, 10))
   confirm_counts("many polygons", boxes, 9, [202_500, 100_000, 697_500])
   plate = box(-10, -10, 10_010, 10_010)
