@@ -1,4 +1,4 @@
-// A box around a ring, which rules out most points without a look at its edges.
+// A box around a ring or a part of one, which rules out most points without a look at its edges.
 import ./outline { along, location_in, term }
 import ./point { Point }
 
@@ -18,6 +18,13 @@ pub fn Bounds.around(points: [Point]) -> Bounds {
   }
 
   Bounds { low, high }
+}
+
+pub fn Bounds.joined(self, other: Bounds) -> Bounds {
+  Bounds {
+    low: Point(min(@low.x, other.low.x), min(@low.y, other.low.y)),
+    high: Point(max(@high.x, other.high.x), max(@high.y, other.high.y)),
+  }
 }
 
 pub proof fn beyond_bounds_is_outside(corners: [Point], bounds: Bounds, point: Point) {

@@ -1,8 +1,9 @@
 // One closed outline, with its repeated corners dropped and its direction settled.
-import ./bounds { Bounds, beyond_bounds_is_outside }
+import ./bounds { beyond_bounds_is_outside }
 import ./outline {
   Location, Measure, along, around, backward, is_same_outline, location_in, twice_area_of,
 }
+import ./path_index { PathIndex, edge_tally }
 import ./point { Point, turn }
 
 // With y pointing up, a shell runs counterclockwise and a hole clockwise, so that the filled side
@@ -14,11 +15,11 @@ pub type Ring {
   // They start at the least one, which isn't repeated at the end.
   pub readonly corners: List<Point>,
   pub readonly twice_area: i128,  // Of all that the ring surrounds.
-  bounds: Bounds,
+  index: PathIndex,               // Of every edge but the one that closes the ring.
 }
   claim has_no_repeats(@corners)
   claim @twice_area == twice_area_of(@corners)
-  claim every corner in @corners { @bounds.has(corner) }
+  claim @index.fits(@corners)
   claim every corner in @corners { @corners[0] <= corner }
 
 pub spec fn has_no_repeats(corners: [Point]) -> Bool {
@@ -53,7 +54,7 @@ pub fn normalized(source: Size, points: [Point], role: Role) -> Ring {
   is_backward = (area < 0) == (role is :shell)
   directed = if is_backward { reversed(distinct) } else { distinct }
   corners = from_least_corner(directed)
-  Ring { source, twice_area: area.abs(), bounds: Bounds.around(corners), corners }
+  Ring { source, twice_area: area.abs(), index: PathIndex(corners), corners }
 }
 
 pub fn with_source(take ring: Ring, source: Size) -> Ring { Ring { ..ring, source } }
@@ -62,38 +63,20 @@ pub fn with_source(take ring: Ring, source: Size) -> Ring { Ring { ..ring, sourc
 pub fn Ring.locate(self, point: Point) -> Location {
   claim result == location_in(@corners, point)
 
-  if not @bounds.has(point) {
-    proof beyond_bounds_is_outside(@corners, @bounds, point)
+  if not @index.bounds.has(point) {
+    proof beyond_bounds_is_outside(@corners, @index.bounds, point)
     return :outside
   }
 
-  var previous = @corners.last() else return :outside
-  var is_on_border = false, is_inside = false
-  for index, corner in @corners {
-    invariant previous == @corners[if index == 0 { @corners.size - 1 } else { index - 1 }]
-    invariant so_far(@corners, index, :contacts(point)) >= 0
-    invariant is_on_border == (so_far(@corners, index, :contacts(point)) > 0)
-    invariant is_inside == (so_far(@corners, index, :ray_cuts(point)) % 2 == 1)
-
-    if point.is_on_segment(previous, corner) and previous != corner { is_on_border = true }
-    if cuts_ray(point, previous, corner) { is_inside = not is_inside }
-    previous = corner
-  }
-
-  if is_on_border { :border } else if is_inside { :inside } else { :outside }
+  last = @corners.last() else return :outside
+  tally = @index.tally(@corners, point).plus(edge_tally(last, @corners[0], point))
+  if tally.is_on_path { :border } else if tally.is_odd { :inside } else { :outside }
 }
 
 // The total over the edges that end at the first `count` corners.
 spec fn so_far(corners: [Point], count: Int, measure: Measure) -> Int {
   if not 0 < count <= corners.size { return 0 }
   outline.term(measure, corners[corners.size - 1], corners[0]) + along(corners[..count], measure)
-}
-
-// Says whether an edge cuts the ray that runs to the right from the point. A corner that's level
-// with the ray counts as below it, so that the two edges that meet there aren't both counted.
-fn cuts_ray(point: Point, a: Point, b: Point) -> Bool {
-  if (a.y <= point.y) == (b.y <= point.y) { return false }
-  if a.y < b.y { turn(a, b, point) > 0 } else { turn(b, a, point) > 0 }
 }
 
 // The result is positive if the corners run counterclockwise.
