@@ -8,6 +8,21 @@ pub fn Bounds.has(self, point: Point) -> Bool {
   @low.x <= point.x <= @high.x and @low.y <= point.y <= @high.y
 }
 
+pub spec fn Bounds.holds(self, other: Bounds) -> Bool {
+  @low.x <= other.low.x
+    and @low.y <= other.low.y
+    and other.high.x <= @high.x
+    and other.high.y <= @high.y
+}
+
+pub fn Bounds.width(self) -> Int { Int(@high.x) - @low.x }
+pub fn Bounds.height(self) -> Int { Int(@high.y) - @low.y }
+
+// It's rounded down.
+pub fn Bounds.middle(self) -> Point {
+  Point(i32((Int(@low.x) + @high.x) >> 1), i32((Int(@low.y) + @high.y) >> 1))
+}
+
 pub fn Bounds.around(points: [Point]) -> Bounds {
   claim every point in points { result.has(point) }
 

@@ -55,7 +55,10 @@ pub fn Nesting.visit(edit self, junction: Junction, rings: [List<Point>]) {
   }
 }
 
-pub fn Nesting.into_shape(take self) -> Shape { @shape }
+pub fn Nesting.into_shape(take self) -> Shape {
+  @shape.build_indexes()
+  @shape
+}
 
 // `bottom` is the lower of the two edges at the ring's least corner, so the ring's inside is above
 // it.

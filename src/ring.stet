@@ -1,5 +1,5 @@
 // One closed outline, with its repeated corners dropped and its direction settled.
-import ./bounds { beyond_bounds_is_outside }
+import ./bounds { Bounds, beyond_bounds_is_outside }
 import ./outline {
   Location, Measure, along, around, backward, is_same_outline, location_in, twice_area_of,
 }
@@ -58,6 +58,8 @@ pub fn normalized(source: Size, points: [Point], role: Role) -> Ring {
 }
 
 pub fn with_source(take ring: Ring, source: Size) -> Ring { Ring { ..ring, source } }
+
+internal fn Ring.bounds(self) -> Bounds { @index.bounds }
 
 // Says where a point lies in relation to this ring alone, whether it's a shell or a hole.
 pub fn Ring.locate(self, point: Point) -> Location {

@@ -1,4 +1,5 @@
 // Polygons with holes, and the shape that several of them make up.
+import ./box_index { BoxIndex, first_location, index_of }
 import ./centroid { Moments }
 import ./exact_point { ExactPoint }
 import ./outline { Location, around, location_in, twice_area_of }
@@ -24,12 +25,19 @@ pub type Polygon {
   pub readonly shell: Ring,
   pub readonly holes: List<Ring>,
   pub readonly island_in: HoleId?,
+  hole_index: BoxIndex? = none,
 }
   claim around(@shell.corners, :shoelace) >= 0
   claim every hole in @holes { around(hole.corners, :shoelace) <= 0 }
+  claim if @hole_index is some(index) {
+    every position, hole in @holes { index.lists(position, hole.bounds()) }
+  }
 
 // Polygons that meet only at points, if at all, in order of their shells' least corners.
-pub type Shape { pub readonly polygons: List<Polygon> }
+pub type Shape { pub readonly polygons: List<Polygon>, shell_index: BoxIndex? = none }
+  claim if @shell_index is some(index) {
+    every position, polygon in @polygons { index.lists(position, polygon.shell.bounds()) }
+  }
 
 // Says whether each island is in a hole that exists, of an earlier polygon.
 pub spec fn Shape.has_real_lakes(self) -> Bool {
@@ -79,6 +87,7 @@ internal fn Shape.add_shell(
 ) -> Size {
   claim @gained(source, rings, old self)
 
+  @shell_index = none
   @polygons.push(Polygon { shell: normalized(source, rings[source], :shell), holes: [], island_in })
   @polygons.size - 1
 }
@@ -88,8 +97,18 @@ internal fn Shape.add_hole(edit self, source: Size, rings: [List<Point>], polygo
   claim @has_hole(result)
 
   hole = @polygons[polygon].holes.size
+  @polygons[polygon].hole_index = none
   @polygons[polygon].holes.push(normalized(source, rings[source], :hole))
   HoleId { polygon, hole }
+}
+
+// Makes locating quick, until another ring is added.
+internal fn Shape.build_indexes(edit self) {
+  for edit polygon in @polygons {
+    polygon.hole_index = index_of(polygon.holes.size, hole => polygon.holes[hole].bounds())
+  }
+
+  @shell_index = index_of(@polygons.size, polygon => @polygons[polygon].shell.bounds())
 }
 
 // Says whether the shape has one more of the caller's rings than it had before.
@@ -115,7 +134,9 @@ pub fn with_sources(shape: Shape, sources: [Size]) -> Shape {
       shell: with_source(polygon.shell, sources[polygon.shell.source]),
       holes: polygon.holes.map(hole => with_source(hole, sources[hole.source])),
       island_in: polygon.island_in,
+      hole_index: polygon.hole_index,
     }),
+    shell_index: shape.shell_index,
   }
 }
 
@@ -214,15 +235,11 @@ pub fn Polygon.locate(self, point: Point) -> Location {
   in_shell = @shell.locate(point)
   if in_shell is not :inside { return in_shell }
 
-  for hole in @holes {
-    match hole.locate(point) {
-      :inside => return :outside
-      :border => return :border
-      :outside => {}
-    }
+  match first_location(@hole_index, @holes.size, point, hole => @holes[hole].locate(point)) {
+    :inside => :outside
+    :border => :border
+    :outside => :inside
   }
-
-  :inside
 }
 
 pub fn Shape.locate(self, point: Point) -> Location {
@@ -230,12 +247,7 @@ pub fn Shape.locate(self, point: Point) -> Location {
   claim (result is :outside)
     == every polygon in @polygons { polygon.location_of(point) is :outside }
 
-  for polygon in @polygons {
-    location = polygon.locate(point)
-    if location is not :outside { return location }
-  }
-
-  :outside
+  first_location(@shell_index, @polygons.size, point, polygon => @polygons[polygon].locate(point))
 }
 
 // The first hole that a point is in or on decides, and likewise the first polygon. In a sound shape
