@@ -5,7 +5,7 @@ import ./outline { Location }
 import ./point { Point }
 
 // This many boxes are as quick to look at one by one.
-const few = 8
+const few = 16
 
 // A box, and its position in the list that was indexed.
 data Entry { bounds: Bounds, position: Size }
@@ -22,27 +22,41 @@ pub spec fn BoxIndex.lists(self, position: Int, box: Bounds) -> Bool {
   }
 }
 
-// Returns none if there are too few rings to need an index.
-pub fn index_of(count: Size, bounds_of: pure fn(Size) -> Bounds) -> BoxIndex? {
+// Returns none if there are too few boxes to need an index.
+pub fn index_of(count: Size, bounds_of: pure fn(Size) -> Bounds) -> Box<BoxIndex>? {
   if count <= few { return none }
-  divide(List.filled_by(count, position => Entry { bounds: bounds_of(position), position }))
+
+  var entries = List.filled_by(count, position => Entry { bounds: bounds_of(position), position })
+  Box.of(divide(edit entries))
 }
 
-// Each division halves how far apart the boxes' middles are, in x or in y. So however they're
-// clustered, this goes at most 64 deep.
-fn divide(take entries: List<Entry>) -> BoxIndex {
+// allow(may-not-terminate): Each division halves how far apart the boxes' middles are, in x or in y.
+// So however they're clustered, this goes at most 64 deep.
+fn divide(edit entries: [Entry]) -> BoxIndex {
   claim every entry in old entries { result.lists(entry.position, entry.bounds) }
 
   if entries.size > few and divider_of(entries) is some(divider) {
-    second = divide(entries.filter(entry => divider.is_before(entry.bounds)))
-    entries.retain(entry => not divider.is_before(entry.bounds))
-    first = divide(entries)
+    count = partition(edit entries, divider)
+    (first, second) = (divide(edit entries[..count]), divide(edit entries[count..]))
     return BoxIndex { bounds: first.bounds.joined(second.bounds), content: :parts(first, second) }
   }
 
   var bounds = entries[0].bounds
   for entry in entries { bounds = bounds.joined(entry.bounds) }
   BoxIndex { bounds, content: :entries(entries) }
+}
+
+// Moves the entries that aren't past the divider to the front, and returns how many there are.
+fn partition(edit entries: [Entry], divider: Divider) -> Size {
+  var count = 0
+  for i in 0..entries.size {
+    if not divider.is_before(entries[i].bounds) {
+      entries.swap(count, i)
+      count += 1
+    }
+  }
+
+  count
 }
 
 // An upright or a level line, at an x or a y.
@@ -58,7 +72,7 @@ fn Divider.is_before(self, box: Bounds) -> Bool {
 // Divides whichever way the boxes' middles are more spread out for the boxes' size, so that long
 // ones stay apart if they lie side by side. Returns none if they all have the same middle.
 fn divider_of(entries: [Entry]) -> Divider? {
-  var middles = Bounds.around([]), widths: i128 = 0, heights: i128 = 0
+  var middles = Bounds.around([]), widths = 0, heights = 0
   for Entry { bounds, .. } in entries {
     middles = middles.joined(Bounds { low: bounds.middle(), high: bounds.middle() })
     widths += bounds.width() + 1
@@ -66,7 +80,7 @@ fn divider_of(entries: [Entry]) -> Divider? {
   }
 
   if middles.low == middles.high { return none }
-  if middles.width() * heights > middles.height() * widths {
+  if i128(middles.width()) * heights > i128(middles.height()) * widths {
     :upright(middles.middle().x)
   } else {
     :level(middles.middle().y)
@@ -76,7 +90,7 @@ fn divider_of(entries: [Entry]) -> Divider? {
 // Asks about positions below `count` in order, and returns the first answer that isn't `outside`.
 // It may skip those whose boxes don't hold the point.
 pub fn first_location(
-  index: BoxIndex?,
+  index: Box<BoxIndex>?,
   count: Size,
   point: Point,
   locate: pure fn(Size) -> Location,

@@ -5,7 +5,7 @@ import ./outline { along }
 import ./point { Point, turn }
 
 // A path with at most this many points isn't halved, since its edges are as quick to look at.
-const short_path = 12
+const short_path = 48
 
 // The halves share the path's middle point.
 pub type PathIndex { pub readonly bounds: Bounds, halves: Box<(PathIndex, PathIndex)>? }
@@ -19,6 +19,7 @@ pub spec fn PathIndex.fits(self, path: [Point]) -> Bool {
 
 pub fn PathIndex.new(path: [Point]) -> PathIndex {
   claim result.fits(path)
+  claim terminates
 
   if path.size <= short_path {
     return PathIndex { bounds: Bounds.around(path), halves: none }
@@ -57,6 +58,11 @@ pub fn PathIndex.tally(self, path: [Point], point: Point) -> Tally {
     return first.tally(path[..middle + 1], point).plus(second.tally(path[middle..], point))
   }
 
+  tally_of(path, point)
+}
+
+// Looks at every edge.
+inline fn tally_of(path: [Point], point: Point) -> Tally {
   var total = Tally { is_on_path: false, is_odd: false }
   for end in 1..path.size {
     total = total.plus(edge_tally(path[end - 1], path[end], point))
@@ -65,13 +71,16 @@ pub fn PathIndex.tally(self, path: [Point], point: Point) -> Tally {
   total
 }
 
-pub fn edge_tally(a: Point, b: Point, point: Point) -> Tally {
-  Tally { is_on_path: point.is_on_segment(a, b) and a != b, is_odd: cuts_ray(point, a, b) }
-}
+pub inline fn edge_tally(a: Point, b: Point, point: Point) -> Tally {
+  if point.y < min(a.y, b.y) or max(a.y, b.y) < point.y {
+    return Tally { is_on_path: false, is_odd: false }
+  }
 
-fn cuts_ray(point: Point, a: Point, b: Point) -> Bool {
-  if not is_level_between(point, a, b) { return false }
-  if a.y < b.y { turn(a, b, point) > 0 } else { turn(b, a, point) > 0 }
+  side = turn(a, b, point)
+  Tally {
+    is_on_path: side == 0 and min(a.x, b.x) <= point.x <= max(a.x, b.x) and a != b,
+    is_odd: is_level_between(point, a, b) and (if a.y < b.y { side > 0 } else { side < 0 }),
+  }
 }
 
 // A corner that's level with the ray counts as below it, so that the two edges that meet there

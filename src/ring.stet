@@ -57,7 +57,7 @@ pub fn normalized(source: Size, points: [Point], role: Role) -> Ring {
   Ring { source, twice_area: area.abs(), index: PathIndex(corners), corners }
 }
 
-pub fn with_source(take ring: Ring, source: Size) -> Ring { Ring { ..ring, source } }
+internal fn Ring.set_source(edit self, source: Size) { @source = source }
 
 internal fn Ring.bounds(self) -> Bounds { @index.bounds }
 

@@ -4,7 +4,7 @@ import ./centroid { Moments }
 import ./exact_point { ExactPoint }
 import ./outline { Location, around, location_in, twice_area_of }
 import ./point { Point }
-import ./ring { Ring, normalized, with_source }
+import ./ring { Ring, normalized }
 
 // Stands for `shape.polygons[polygon].holes[hole]`.
 pub data HoleId { polygon: Size, hole: Size }
@@ -25,7 +25,7 @@ pub type Polygon {
   pub readonly shell: Ring,
   pub readonly holes: List<Ring>,
   pub readonly island_in: HoleId?,
-  hole_index: BoxIndex? = none,
+  hole_index: Box<BoxIndex>? = none,
 }
   claim around(@shell.corners, :shoelace) >= 0
   claim every hole in @holes { around(hole.corners, :shoelace) <= 0 }
@@ -34,7 +34,7 @@ pub type Polygon {
   }
 
 // Polygons that meet only at points, if at all, in order of their shells' least corners.
-pub type Shape { pub readonly polygons: List<Polygon>, shell_index: BoxIndex? = none }
+pub type Shape { pub readonly polygons: List<Polygon>, shell_index: Box<BoxIndex>? = none }
   claim if @shell_index is some(index) {
     every position, polygon in @polygons { index.lists(position, polygon.shell.bounds()) }
   }
@@ -119,25 +119,23 @@ spec fn Shape.gained(self, source: Int, rings: [List<Point>], before: Shape) -> 
 }
 
 // Returns the same shape, where a ring whose source was i has `sources[i]`.
-pub fn with_sources(shape: Shape, sources: [Size]) -> Shape {
-  claim if shape.has_real_lakes() { result.has_real_lakes() }
+pub fn with_sources(take shape: Shape, sources: [Size]) -> Shape {
+  spec before = old shape
+  claim if before.has_real_lakes() { result.has_real_lakes() }
   claim every id: RingId {
     if result.has_ring(id) {
-      shape.has_ring(id)
-        and result.ring(id).corners == shape.ring(id).corners
-        and sources.get(shape.ring(id).source) == result.ring(id).source
+      before.has_ring(id)
+        and result.ring(id).corners == before.ring(id).corners
+        and sources.get(before.ring(id).source) == result.ring(id).source
     }
   }
 
-  Shape {
-    polygons: shape.polygons.map(polygon => Polygon {
-      shell: with_source(polygon.shell, sources[polygon.shell.source]),
-      holes: polygon.holes.map(hole => with_source(hole, sources[hole.source])),
-      island_in: polygon.island_in,
-      hole_index: polygon.hole_index,
-    }),
-    shell_index: shape.shell_index,
+  for edit polygon in shape.polygons {
+    polygon.shell.set_source(sources[polygon.shell.source])
+    for edit hole in polygon.holes { hole.set_source(sources[hole.source]) }
   }
+
+  shape
 }
 
 // Each ring comes after those that surround it.

@@ -13,6 +13,7 @@ pub fn trim(points: [Point]) -> Trimmed {
   claim every corner in result.corners { points.has(corner.at) }
 
   var corners = List<Corner>(), tip: Size? = none
+  corners.reserve(points.size)
   for position, at in points {
     while corners is [.., before, last] and is_tip(before.at, last.at, at) {
       tip = tip else last.first
