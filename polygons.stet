@@ -192,7 +192,7 @@ pub fn scale(shape: Shape, numerator: Int, denominator: Int) -> Scaled fails Uns
 
   // Each ring is either kept or reported as left out, and never both. They're counted, since a
   // repaired shape's rings can share a source.
-  claim every source: Int {
+  claim every source: Size {
     if succeeds {
       result.shape.uses_of(source) + times_left_out(result.report, source) == shape.uses_of(source)
     }

@@ -78,7 +78,8 @@ pub proof fn redrawing_changes_no_shape(
   claim if assemble(rings) returns a
       and assemble(redrawn) returns b
       and are_nested_alike(a, b, order) {
-    a.twice_area() == b.twice_area() and a.locate(point) == b.locate(point)
+    a.twice_area() == b.twice_area()
+      and if a.locate(point) returns ours and b.locate(point) returns theirs { ours == theirs }
   }
 
   if assemble(rings) returns a and assemble(redrawn) returns b and are_nested_alike(a, b, order) {
@@ -139,11 +140,13 @@ proof fn polygons_measure_alike(a: Polygon, b: Polygon, point: Point) {
 
 // However the rings are nested, a shape has no border or inside where the caller drew none.
 pub proof fn nothing_is_made_up(rings: [List<Point>], point: Point) {
-  claim if assemble(rings) returns shape and shape.locate(point) is not :outside {
-    any points in rings { location_in(points, point) == shape.locate(point) }
+  claim if assemble(rings) returns shape
+      and shape.locate(point) returns found
+      and found is not :outside {
+    any points in rings { location_in(points, point) == found }
   }
 
-  if assemble(rings) returns shape and shape.locate(point) is not :outside {
+  if assemble(rings) returns shape and shape.location_of(point) is not :outside {
     some_ring_agrees(rings, shape, point)
   }
 }

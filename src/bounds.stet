@@ -58,7 +58,7 @@ spec fn parity(from: Point, to: Point, bounds: Bounds, point: Point) -> Int {
   if point.x < bounds.low.x and (from.y <= point.y) != (to.y <= point.y) { 1 } else { 0 }
 }
 
-proof fn path_in_bounds(path: [Point], bounds: Bounds, point: Point) {
+pub proof fn path_in_bounds(path: [Point], bounds: Bounds, point: Point) {
   require path.size > 0, not bounds.has(point), every corner in path { bounds.has(corner) }
   claim along(path, :contacts(point)) == 0
   claim along(path, :ray_cuts(point)) >= 0

@@ -1,7 +1,6 @@
 // Finds the few boxes that hold a point among many, such as those of a shape's polygons or a
 // polygon's holes.
 import ./bounds { Bounds }
-import ./outline { Location }
 import ./point { Point }
 
 // This many boxes are as quick to look at one by one.
@@ -37,7 +36,12 @@ fn divide(edit entries: [Entry]) -> BoxIndex {
 
   if entries.size > few and divider_of(entries) is some(divider) {
     count = partition(edit entries, divider)
+    spec parted = entries
     (first, second) = (divide(edit entries[..count]), divide(edit entries[count..]))
+    prove every entry in parted {
+      first.lists(entry.position, entry.bounds) or second.lists(entry.position, entry.bounds)
+    }
+
     return BoxIndex { bounds: first.bounds.joined(second.bounds), content: :parts(first, second) }
   }
 
@@ -48,6 +52,8 @@ fn divide(edit entries: [Entry]) -> BoxIndex {
 
 // Moves the entries that aren't past the divider to the front, and returns how many there are.
 fn partition(edit entries: [Entry], divider: Divider) -> Size {
+  claim is_permutation(entries, old entries)
+
   var count = 0
   for i in 0..entries.size {
     if not divider.is_before(entries[i].bounds) {
@@ -87,35 +93,60 @@ fn divider_of(entries: [Entry]) -> Divider? {
   }
 }
 
-// Asks about positions below `count` in order, and returns the first answer that isn't `outside`.
-// It may skip those whose boxes don't hold the point.
-pub fn first_location(
-  index: Box<BoxIndex>?,
-  count: Size,
-  point: Point,
-  locate: pure fn(Size) -> Location,
-) -> Location {
-  // If many of the boxes hold the point, it's quicker to ask about all than to sort those.
+// Positions in rising order: all those below a count, or just some.
+pub type Candidates = all(Size) | listed(List<Size>)
+
+pub fn Candidates.count(self) -> Size {
+  match self {
+    :all(count) => count
+    :listed(positions) => positions.size
+  }
+}
+
+pub fn Candidates.at(self, turn: Size) -> Size {
+  match self {
+    :all(_) => turn
+    :listed(positions) => positions[turn]
+  }
+}
+
+// Says whether a position comes up at some turn from `start` on.
+pub spec fn Candidates.has_from(self, start: Int, position: Int) -> Bool {
+  match self {
+    :all(count) => start <= position < count
+    :listed(positions) => any turn in max(start, 0)..positions.size { positions[turn] == position }
+  }
+}
+
+// Of `count` boxes, returns at least those that hold the point.
+pub fn candidates(index: Box<BoxIndex>?, count: Size, point: Point) -> Candidates {
+  claim match result {
+    :all(total) => total == count
+    :listed(positions) => positions.is_sorted()
+      and index is some(boxes)
+      and every position: Size, box: Bounds {
+        if box.has(point) and boxes.lists(position, box) { positions.has(position) }
+      }
+  }
+
+  // If many of the boxes hold the point, it's quicker to look at all than to sort those.
   var near = List<Size>()
   if index is some(boxes) and boxes.collect(point, edit near, few + count / 32) {
     near.sort()
-    for position in near {
-      location = locate(position)
-      if location is not :outside { return location }
-    }
-  } else {
-    for position in 0..count {
-      location = locate(position)
-      if location is not :outside { return location }
-    }
+    return :listed(near)
   }
 
-  :outside
+  :all(count)
 }
 
 // Adds the positions of the boxes that hold the point. Gives up, and returns false, once there are
 // more than `limit`.
 fn BoxIndex.collect(self, point: Point, edit found: List<Size>, limit: Int) -> Bool {
+  claim every position in old found { found.has(position) }
+  claim every position: Size, box: Bounds {
+    if result and box.has(point) and @lists(position, box) { found.has(position) }
+  }
+
   if not @bounds.has(point) { return true }
 
   match @content {

@@ -16,23 +16,24 @@ fn some_boxes(edit rng: Rng) -> List<Bounds> {
   })
 }
 
-test "the first box that holds a point and has an answer decides" (seed: Int) {
+fn Candidates.list(self) -> List<Size> { List.filled_by(@count(), turn => @at(turn)) }
+
+test "the candidates are just the boxes that hold a point, unless many do" (seed: Int) {
   var rng = random.new(seed)
   boxes = some_boxes(edit rng)
-  answers = boxes.map(_ => Location.all[rng.below(3)])
   index = index_of(boxes.size, i => boxes[i])
+  positions: List<Size> = List.filled_by(boxes.size, i => i)
   for point in boxes.flat_map(box => [box.low, box.middle(), box.high]) {
-    said: List<Location> =
-      List.filled_by(boxes.size, i => if boxes[i].has(point) { answers[i] } else { :outside })
-    expect first_location(index, boxes.size, point, i => said[i])
-      == (said.first_where(location => location is not :outside) else :outside)
+    holding = positions.filter(i => boxes[i].has(point))
+    is_narrowed = boxes.size > few and holding.size <= few + boxes.size / 32
+    expect candidates(index, boxes.size, point).list()
+      == if is_narrowed { holding } else { positions }
   }
 }
 
-test "boxes with one middle are all asked about" {
+test "boxes with one middle are indexed too" {
   boxes = List.filled_by(100, i => Bounds.around([Point(i32(-i), i32(-i)), Point(i32(i), i32(i))]))
   index = index_of(boxes.size, i => boxes[i])
-  point = Point(each(0, 50, 99), 0)
-  expect first_location(index, boxes.size, point, i => if i == 99 { :border } else { :outside })
-    == :border
+  expect candidates(index, boxes.size, Point(98, 0)) == :listed([98, 99])
+  expect candidates(index, boxes.size, Point(0, 0)) == :all(100)
 }

@@ -94,6 +94,13 @@ proof fn along_joined(a: [Point], b: [Point], measure: Measure) {
   if b.size > 1 { along_joined(a, b[..b.size - 1], measure) }
 }
 
+pub proof fn along_split(points: [Point], at: Int, measure: Measure) {
+  require 0 <= at < points.size
+  claim along(points, measure) == along(points[..at + 1], measure) + along(points[at..], measure)
+
+  if at < points.size - 1 { along_split(points[..points.size - 1], at, measure) }
+}
+
 proof fn along_reversed(points: [Point], reversed: [Point], measure: Measure) {
   require is_reverse(points, reversed)
   claim along(reversed, measure) == backward(measure, along(points, measure))

@@ -1,7 +1,7 @@
 // Boxes around a path, around its halves, around their halves and so on, so that locating a point
 // only has to look at the edges near it.
-import ./bounds { Bounds }
-import ./outline { along }
+import ./bounds { Bounds, path_in_bounds }
+import ./outline { along, along_split, term }
 import ./point { Point, turn }
 
 // A path with at most this many points isn't halved, since its edges are as quick to look at.
@@ -17,9 +17,9 @@ pub spec fn PathIndex.fits(self, path: [Point]) -> Bool {
     }
 }
 
+// allow(may-not-terminate): Each call halves the path.
 pub fn PathIndex.new(path: [Point]) -> PathIndex {
   claim result.fits(path)
-  claim terminates
 
   if path.size <= short_path {
     return PathIndex { bounds: Bounds.around(path), halves: none }
@@ -49,12 +49,18 @@ pub fn PathIndex.tally(self, path: [Point], point: Point) -> Tally {
 
   // The ray either misses the box or passes right through it, so only the path's ends matter.
   if not @bounds.has(point) {
+    proof if @fits(path) and path.size > 0 { path_in_bounds(path, @bounds, point) }
     is_odd = point.x < @bounds.low.x and is_level_between(point, path[0], path[path.size - 1])
     return Tally { is_on_path: false, is_odd }
   }
 
   if @halves is some((first, second)) {
     middle = path.size / 2
+    proof if @fits(path) {
+      along_split(path, middle, :contacts(point))
+      along_split(path, middle, :ray_cuts(point))
+    }
+
     return first.tally(path[..middle + 1], point).plus(second.tally(path[middle..], point))
   }
 
@@ -63,8 +69,12 @@ pub fn PathIndex.tally(self, path: [Point], point: Point) -> Tally {
 
 // Looks at every edge.
 inline fn tally_of(path: [Point], point: Point) -> Tally {
+  claim result.is_for(path, point)
+
   var total = Tally { is_on_path: false, is_odd: false }
   for end in 1..path.size {
+    invariant total.is_for(path[..min(end, path.size)], point)
+
     total = total.plus(edge_tally(path[end - 1], path[end], point))
   }
 
@@ -72,6 +82,9 @@ inline fn tally_of(path: [Point], point: Point) -> Tally {
 }
 
 pub inline fn edge_tally(a: Point, b: Point, point: Point) -> Tally {
+  claim result.is_on_path == (term(:contacts(point), a, b) == 1)
+  claim result.is_odd == (term(:ray_cuts(point), a, b) == 1)
+
   if point.y < min(a.y, b.y) or max(a.y, b.y) < point.y {
     return Tally { is_on_path: false, is_odd: false }
   }

@@ -59,16 +59,21 @@ pub fn normalized(source: Size, points: [Point], role: Role) -> Ring {
 
 internal fn Ring.set_source(edit self, source: Size) { @source = source }
 
-internal fn Ring.bounds(self) -> Bounds { @index.bounds }
+internal fn Ring.bounds(self) -> Bounds {
+  claim every point: Point {
+    result.has(point) or location_in(@corners, point) is :outside
+  } by {
+    if not result.has(point) { beyond_bounds_is_outside(@corners, result, point) }
+  }
+
+  @index.bounds
+}
 
 // Says where a point lies in relation to this ring alone, whether it's a shell or a hole.
 pub fn Ring.locate(self, point: Point) -> Location {
   claim result == location_in(@corners, point)
 
-  if not @index.bounds.has(point) {
-    proof beyond_bounds_is_outside(@corners, @index.bounds, point)
-    return :outside
-  }
+  if not @bounds().has(point) { return :outside }
 
   last = @corners.last() else return :outside
   tally = @index.tally(@corners, point).plus(edge_tally(last, @corners[0], point))

@@ -2,7 +2,7 @@
 // back to the original.
 import ./edge { Edge }
 import ./fault { Contact, Crossing, Fault, Overlap }
-import ./loss { Loss }
+import ./loss { Loss, times_left_out }
 import ./point { Point }
 import ./ratio { Ratio }
 import ./ring { Ring }
@@ -91,8 +91,19 @@ pub fn draft_of(shape: Shape, ratio: Ratio) -> Draft {
     shape.has_ring(origin) and come_from(result.rings[i], shape.ring(origin).corners, ratio)
   }
 
+  claim every source: Int {
+    shape.uses_among(result.origins, source) + times_left_out(result.report, source)
+      == shape.uses_of(source)
+  }
+
   var draft = Draft { rings: [], origins: [], report: [] }
-  for id in shape.ring_ids() {
+  ids = shape.ring_ids()
+  for done, id in ids {
+    invariant every source: Int {
+      shape.uses_among(draft.origins, source) + times_left_out(draft.report, source)
+        == shape.uses_among(ids[..done], source)
+    }
+
     ring = shape.ring(id)
     Trimmed { corners, tip } = scaled_corners(ring, ratio)
     if corners.size < 3 {
@@ -116,6 +127,10 @@ fn scaled_corners(ring: Ring, ratio: Ratio) -> Trimmed {
 }
 
 pub fn sources_of(shape: Shape, origins: [RingId]) -> List<Size> {
+  claim result.size == origins.size
+  claim every i, origin in origins { result[i] == shape.ring(origin).source }
+  claim every source: Size { result.count_of(source) == shape.uses_among(origins, source) }
+
   origins.map(id => shape.ring(id).source)
 }
 

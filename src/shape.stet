@@ -1,5 +1,5 @@
 // Polygons with holes, and the shape that several of them make up.
-import ./box_index { BoxIndex, first_location, index_of }
+import ./box_index { BoxIndex, candidates, index_of }
 import ./centroid { Moments }
 import ./exact_point { ExactPoint }
 import ./outline { Location, around, location_in, twice_area_of }
@@ -121,6 +121,10 @@ spec fn Shape.gained(self, source: Int, rings: [List<Point>], before: Shape) -> 
 // Returns the same shape, where a ring whose source was i has `sources[i]`.
 pub fn with_sources(take shape: Shape, sources: [Size]) -> Shape {
   spec before = old shape
+  claim if every i in 0..sources.size { before.uses_of(i) == 1 } {
+    every source: Size { result.uses_of(source) == sources.count_of(source) }
+  }
+
   claim if before.has_real_lakes() { result.has_real_lakes() }
   claim every id: RingId {
     if result.has_ring(id) {
@@ -130,21 +134,95 @@ pub fn with_sources(take shape: Shape, sources: [Size]) -> Shape {
     }
   }
 
-  for edit polygon in shape.polygons {
-    polygon.shell.set_source(sources[polygon.shell.source])
-    for edit hole in polygon.holes { hole.set_source(sources[hole.source]) }
+  for done, edit polygon in shape.polygons {
+    invariant every i in 0..done { shape.polygons[i].is_renamed(before.polygons[i], sources) }
+
+    polygon.rename(sources)
+  }
+
+  prove every source: Size {
+    shape.uses_of(source) == before.uses_through(sources, source)
+  } by {
+    prove every i in 0..shape.polygons.size {
+      shape.polygons[i].uses_of(source) == before.polygons[i].uses_through(sources, source)
+    }
+  }
+
+  prove every source: Size {
+    if every i in 0..sources.size { before.uses_of(i) == 1 } {
+      before.uses_through(sources, source) == sources.count_of(source)
+    }
+  } by {
+    if every i in 0..sources.size { before.uses_of(i) == 1 } {
+      each_source_is_used(before, sources, source)
+    }
   }
 
   shape
 }
 
+fn Polygon.rename(edit self, sources: [Size]) {
+  claim @is_renamed(old self, sources)
+
+  @shell.set_source(sources[@shell.source])
+  for edit hole in @holes { hole.set_source(sources[hole.source]) }
+}
+
+spec fn Polygon.is_renamed(self, before: Polygon, sources: [Size]) -> Bool {
+  @island_in == before.island_in
+    and is_renamed(@shell, before.shell, sources)
+    and @holes.size == before.holes.size
+    and every i in 0..@holes.size { is_renamed(@holes[i], before.holes[i], sources) }
+}
+
+spec fn is_renamed(ring: Ring, before: Ring, sources: [Size]) -> Bool {
+  ring.corners == before.corners and sources.get(before.source) == ring.source
+}
+
+// How many rings would have the source, if they were renamed.
+spec fn Shape.uses_through(self, sources: [Size], source: Size) -> Int {
+  @polygons.sum(polygon => polygon.uses_through(sources, source))
+}
+
+spec fn Polygon.uses_through(self, sources: [Size], source: Size) -> Int {
+  (if sources.get(@shell.source) == source { 1 } else { 0 })
+    + @holes.count(hole => sources.get(hole.source) == source)
+}
+
+proof fn each_source_is_used(shape: Shape, sources: [Size], source: Size) {
+  require every i in 0..sources.size { shape.uses_of(i) == 1 }
+  claim shape.uses_through(sources, source) == sources.count_of(source)
+
+  if sources.size > 0 {
+    last = sources.size - 1
+    each_source_is_used(shape, sources[..last], source)
+    if sources[last] == source {
+      prove every polygon in shape.polygons {
+        polygon.uses_through(sources, source)
+          == polygon.uses_through(sources[..last], source) + polygon.uses_of(last)
+      }
+
+      prove shape.uses_through(sources, source)
+        == shape.uses_through(sources[..last], source) + shape.uses_of(last)
+    } else {
+      prove every polygon in shape.polygons {
+        polygon.uses_through(sources, source) == polygon.uses_through(sources[..last], source)
+      }
+    }
+  }
+}
+
 // Each ring comes after those that surround it.
 internal fn Shape.ring_ids(self) -> List<RingId> {
   claim every id: RingId { result.has(id) == @has_ring(id) }
+  claim every source: Int { @uses_among(result, source) == @uses_of(source) }
 
   var ids = List<RingId>()
   for polygon in 0..@polygons.size {
     invariant every id: RingId { ids.has(id) == (@has_ring(id) and id.polygon() < polygon) }
+    invariant every source: Int {
+      @uses_among(ids, source) == @polygons[..polygon].sum(done => done.uses_of(source))
+    }
 
     ids.push(:shell(polygon))
     for hole in 0..@polygons[polygon].holes.size {
@@ -155,11 +233,22 @@ internal fn Shape.ring_ids(self) -> List<RingId> {
             and not (id is :hole(later) and later.polygon == polygon and later.hole >= hole))
       }
 
+      invariant every source: Int {
+        @uses_among(ids, source)
+          == @polygons[..polygon].sum(done => done.uses_of(source))
+            + (if @polygons[polygon].shell.source == source { 1 } else { 0 })
+            + @polygons[polygon].holes[..hole].count(done => done.source == source)
+      }
+
       ids.push(:hole(HoleId { polygon, hole }))
     }
   }
 
   ids
+}
+
+internal spec fn Shape.uses_among(self, ids: [RingId], source: Int) -> Int {
+  ids.count(id => @has_ring(id) and @ring(id).source == source)
 }
 
 internal fn Shape.ring(self, id: RingId) -> read Ring {
@@ -233,11 +322,24 @@ pub fn Polygon.locate(self, point: Point) -> Location {
   in_shell = @shell.locate(point)
   if in_shell is not :inside { return in_shell }
 
-  match first_location(@hole_index, @holes.size, point, hole => @holes[hole].locate(point)) {
-    :inside => :outside
-    :border => :border
-    :outside => :inside
+  near = candidates(@hole_index, @holes.size, point)
+  for turn in 0..near.count() {
+    invariant every position, hole in @holes {
+      near.has_from(turn, position) or location_in(hole.corners, point) is :outside
+    }
+
+    prove every hole in @holes[..min(near.at(turn), @holes.size)] {
+      location_in(hole.corners, point) is :outside
+    }
+
+    match @holes[near.at(turn)].locate(point) {
+      :inside => return :outside
+      :border => return :border
+      :outside => {}
+    }
   }
+
+  :inside
 }
 
 pub fn Shape.locate(self, point: Point) -> Location {
@@ -245,7 +347,21 @@ pub fn Shape.locate(self, point: Point) -> Location {
   claim (result is :outside)
     == every polygon in @polygons { polygon.location_of(point) is :outside }
 
-  first_location(@shell_index, @polygons.size, point, polygon => @polygons[polygon].locate(point))
+  near = candidates(@shell_index, @polygons.size, point)
+  for turn in 0..near.count() {
+    invariant every position, polygon in @polygons {
+      near.has_from(turn, position) or polygon.location_of(point) is :outside
+    }
+
+    prove every polygon in @polygons[..min(near.at(turn), @polygons.size)] {
+      polygon.location_of(point) is :outside
+    }
+
+    location = @polygons[near.at(turn)].locate(point)
+    if location is not :outside { return location }
+  }
+
+  :outside
 }
 
 // The first hole that a point is in or on decides, and likewise the first polygon. In a sound shape
