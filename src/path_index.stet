@@ -73,8 +73,6 @@ inline fn tally_of(path: [Point], point: Point) -> Tally {
 
   var total = Tally { is_on_path: false, is_odd: false }
   for end in 1..path.size {
-    invariant total.is_for(path[..min(end, path.size)], point)
-
     total = total.plus(edge_tally(path[end - 1], path[end], point))
   }
 

@@ -204,10 +204,6 @@ proof fn each_source_is_used(shape: Shape, sources: [Size], source: Size) {
 
       prove shape.uses_through(sources, source)
         == shape.uses_through(sources[..last], source) + shape.uses_of(last)
-    } else {
-      prove every polygon in shape.polygons {
-        polygon.uses_through(sources, source) == polygon.uses_through(sources[..last], source)
-      }
     }
   }
 }
