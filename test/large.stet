@@ -1,8 +1,9 @@
 // Runs large and awkward inputs through the package, checks the answers, and prints the times. Most
 // of them would take quadratic time if edges or rings were compared in pairs.
 //
-// The argument is roughly how many corners each input has, but for the district and the tiles.
-import polygons { Edge, HoleId, Invalid, Location, Point, Repaired, Shape, Unscalable }
+// The argument is roughly how many corners each input has, but for the district, the tiles and
+// the fingers.
+import polygons { Edge, HoleId, Invalid, Location, Point, Repaired, Scaled, Shape, Unscalable }
 import random
 
 fn at(x: Int, y: Int) -> Point { Point(i32(x), i32(y)) }
@@ -204,14 +205,14 @@ fn keyholes(count: Int) {
   confirm(shape.twice_area() == 2 * (4 * count + 4).pow(2) - 6 * count, "area around the keyholes")
 }
 
-fn timed_scale(name: Str, shape: Shape, numerator: Int, denominator: Int) -> Shape {
+fn timed_scale(name: Str, shape: Shape, numerator: Int, denominator: Int) -> Scaled {
   start = Clock.monotonic()
-  scaled = (polygons.scale(shape, numerator, denominator).shape) catch reason {
+  scaled = polygons.scale(shape, numerator, denominator) catch reason {
     Console.print("  {name}: refused in {Clock.monotonic() - start}")
     fail reason
   }
 
-  Console.print("  {name}: {scaled.polygons.size} polygons in {Clock.monotonic() - start}")
+  Console.print("  {name}: {scaled.shape.polygons.size} polygons in {Clock.monotonic() - start}")
   scaled
 }
 
@@ -224,19 +225,39 @@ fn scale_refusal(name: Str, shape: Shape, numerator: Int, denominator: Int) -> U
 fn tiles() {
   rings = List.filled_by(500 * 500, i => square(20 * (i / 500) + 1, 20 * (i % 500) + 1, 18))
   shape = timed("tiles", rings)
-  enlarged = timed_scale("enlarged", shape, 200_000, 1)
+  enlarged = timed_scale("enlarged", shape, 200_000, 1).shape
   confirm(enlarged.twice_area() == shape.twice_area() * 200_000 * 200_000, "area of large tiles")
 
-  restored = timed_scale("restored", enlarged, 1, 200_000)
+  restored = timed_scale("restored", enlarged, 1, 200_000).shape
   confirm(restored.polygons.size == rings.size, "count of tiles")
   for index, polygon in restored.polygons {
     confirm(polygon.shell.source == index and polygon.shell.corners == rings[index], "tile")
   }
 
-  confirm(timed_scale("shrunk away", shape, 1, 100_000).polygons.is_empty(), "count of specks")
+  specks = timed_scale("shrunk away", shape, 1, 100_000)
+  confirm(specks.shape.polygons.is_empty() and specks.report.size == rings.size, "count of specks")
+  for index, loss in specks.report {
+    confirm(
+      loss is :left_out(found) and (found.source, found.corner) == (index, rings[index][0]),
+      "speck",
+    )
+  }
+
   confirm(scale_refusal("run together", shape, 1, 10) is :collision(_), "reason")
   too_far = scale_refusal("enlarged too far", shape, 300_000, 1)
   confirm(too_far is :out_of_range(_) and too_far.at().to_point() == at(1, 7159), "least corner")
+}
+
+// A box with a thin zigzag finger on each side. The ring starts at the far end of one.
+fn fingers(corners: Int) {
+  length = corners / 4
+  spine = List.filled_by(length, i => (100 + 10 * i, 50 + 10 * (i % 2)))
+  finger = spine.map(((x, y)) => at(x, y)) + spine.reversed().map(((x, y)) => at(x, y + 3))
+  half = [at(100, 0)] + finger + [at(100, 100)]
+  shape = timed("fingers", [half + half.reversed().map(point => Point(-point.x, point.y))])
+  Scaled { shape: palm, report } = timed_scale("trimmed", shape, 1, 10)
+  confirm(palm.twice_area() == 400 and palm.polygons[0].shell.corners.size == 6, "palm")
+  confirm(report is [:trimmed(_)], "report of the fingers")
 }
 
 fn time_queries(shape: Shape, border_point: fn(Int) -> Point) {
@@ -264,4 +285,5 @@ fn main() {
   arches(corners / 8 * 2)
   keyholes(corners / 5)
   tiles()
+  fingers(5 * corners)
 }
