@@ -1,6 +1,6 @@
 # polygons
 
-A Stet package of checked polygons with holes, on integer coordinates. Give it rings in any order and direction. It drops repeated corners, works out which rings are shells, holes and islands, and returns polygons that report their area, their centroid and where a point lies. If the rings are unsound, it says what's wrong and where, and `repair` can mend those that are only doubled up. `scale` converts a shape to other units. Every decision is made in exact arithmetic, for any `i32` coordinates.
+A Stet package of checked polygons with holes, on integer coordinates. Give it rings in any order and direction. It drops repeated corners, works out which rings are shells, holes and islands, and returns polygons that report their area, their centroid and where a point lies. If the rings are unsound, it says what's wrong and where, and `repair` can mend those that are only doubled up. `scale` converts a shape to other units, and reports what was too thin to keep. Every decision is made in exact arithmetic, for any `i32` coordinates.
 
 ## Using it
 Add the package to your project with `stet add DIR local/polygons`, where DIR is this folder.
@@ -110,9 +110,9 @@ The report is a list of `Loss`es, with one for each ring that was left out or tr
 | `left_out` | It isn't in the scaled shape. | The ring's first. |
 | `trimmed` | It was kept, but lost some tips. | One that landed on a removed tip. |
 
-**Rounding can spoil a sound shape, and then scaling fails.** That can happen wherever outlines touch or come within about one new unit of each other, and never with a whole number. **Trimming only removes tips.** A neck that closes between two wider parts has none, so it's still a collision, and so is a gap that closes between two rings. Corners that are out of range are found before trimming, and collisions and misplaced rings after it.
+**Rounding can spoil a sound shape, and then scaling fails.** That can happen wherever outlines touch or come within about one new unit of each other, and never with a whole number. **Trimming only removes tips.** A neck that closes between two wider parts has none, so it's still a collision, and so is a gap that closes between two rings. Even a sharp corner can round to a tiny loop behind such a neck, as it did in 2 of 200 equilateral triangles with a corner every 5 mm, in centimeters. Corners that are out of range are found before trimming, and collisions and misplaced rings after it.
 
-The failure is an `Unscalable`, which prints as a sentence. It holds a `corner` of the original drawing, which is also its `at()`, and the `source` of a ring that has it.
+A failure is an `Unscalable`, which prints as a sentence. It holds a `corner` of the original drawing, which is also its `at()`, and the `source` of a ring that has it.
 
 | Unscalable | What would go wrong |
 |-|-|
@@ -144,7 +144,11 @@ A fault prints as a sentence, and its `at()` is a place to mark on a drawing. It
 
 `scale` assembles the new corners, which is nearly all of its time. A million took 10 to 30% longer than assembling the original, and twice as long where rounding made every corner touch another. A refusal stops at the first faults, however many there are.
 
-`locate` has no index. It looks at each ring's bounding box, and at every edge of the rings whose boxes hold the point, which took about 6 ms for a million edges.
+`locate` uses indexes of bounding boxes, which every shape, polygon and ring gets as it's made. That adds up to about a quarter to the time of making it. A million points took under half a second among 250,000 polygons or holes, or in one ring of a million corners.
+
+A point still costs a step for each ring whose box holds it, and for each short run of edges whose box does. So these shapes can be about as slow as a look at every edge, which is a few milliseconds a point for a million edges:
+- Deep nests, such as thousands of rings around one another, or a spiral of thousands of turns.
+- Crowds of long slanted slivers, whose boxes overlap. They may be separate rings, as in a fan, or parts of one, as in a star with long rays or a comb with slanted teeth. Slivers that are all level or all upright are quick.
 
 ## What's proved
 The proofs are about what a call gives back. They leave these things to the tests:
@@ -158,6 +162,7 @@ The proofs are about what a call gives back. They leave these things to the test
 - A ring's `twice_area` is exactly what the shoelace formula gives, without its sign. A polygon's is its shell's less its holes', and a shape's is the sum of its polygons'.
 - A ring's `locate` says `border` on its edges, and follows the even-odd rule elsewhere.
 - A point is inside a polygon exactly when it's inside the shell and outside every hole. It's outside a shape exactly when it's outside every polygon.
+- The indexes change no location. Each answer is the one that a look at every edge of every ring, in order, would give.
 - `island_in` names a hole that exists, in an earlier polygon.
 
 **When `assemble` accepts your rings**
@@ -178,6 +183,7 @@ That a repaired shape matches the rings that you gave, and that its report is ri
 
 **When you `scale` a shape**
 - Each new ring has the `source` of an original ring. Each of its corners is one of that ring's, multiplied exactly and rounded to the nearest, with a half going to the even side. That the right rings and corners are kept, in the right order, is only tested.
+- No ring is lost without a word. For each source, the rings that are kept and those reported as left out add up to the original's. So where no two rings share a source, each is kept or reported as left out, and never both. The report's order, its corners and its `trimmed` entries are only tested.
 - It fails with `out_of_range` exactly when a rounded corner wouldn't fit in an `i32`, and gives the least such corner.
 - Every failure gives a corner of the original, and the source of a ring that has it. That a `collision` or a `misplaced` ring is real, and is at that corner, is only tested.
 - A whole number k moves a corner that stays in range to exactly k times its coordinates, and 1/k brings it back. That a whole shape comes back, and that its area grows by k², is only tested.
@@ -196,11 +202,12 @@ These are compared with a slow model, on random rings from crowded little grids 
 - The border, the inside, the sources and the report are right, and each polygon is connected.
 - Redrawing the rings changes neither whether they're accepted nor any corner. Sound rings come back as `assemble` gives them, unless they cut a polygon apart, and a second repair changes nothing.
 
-`scale` is compared with a third slow model, on random assembled and repaired shapes, and on slivers that rounding often spoils.
-- It fails just when it should, and otherwise keeps the right rings and corners, with the right nesting, order, area, centroid and locations.
+`scale` is compared with a third slow model, on random assembled and repaired shapes, and on slivers and sharp triangles that rounding often spoils.
+- It fails just when it should, and otherwise keeps the right rings and corners, with the right nesting, order, area, centroid, locations and report.
+- Trimming leaves what some order of removing tips would. A ring that rounds flat never fails the rest of a drawing.
 - A collision's rings do collide, and if there are two, its corner is within 5 new units of the other. A misplaced ring's nesting does change.
 - Scaling by a whole number k succeeds within the range, and multiplies the area by k². Scaling that by 1/k gives back the same rings and sources.
 
-test/large.stet assembles six inputs of about 200,000 corners or crossings, repairs three of up to a million corners, and scales one of a million in five ways. Their answers are known or can be checked one by one. test/speed.stet compares times, to check that neither large coordinates nor crowds of touching or overlapping edges make each corner and fault much slower, and that scaling takes at most three times as long as assembling.
+test/large.stet assembles six inputs of about 200,000 corners or crossings, repairs three of up to a million corners, scales one of a million in five ways, and trims another. Their answers are known or can be checked one by one. test/speed.stet compares times, to check that neither large coordinates nor crowds of touching or overlapping edges make each corner and fault much slower, and that scaling takes at most three times as long as assembling. test/locating.stet locates a million points in three large shapes with known answers. For those, and for eight other layouts that are assembled, repaired and scaled, it checks that locating about a point for each corner takes at most ten times as long as making the shape.
 
 That a `corner_crossing` or a `self_touch` is on both of its edges is checked whenever one is made, and so is that a refusal has a fault. Every repair checks that `assemble` accepts its rings, that each stretch has some length and is on its edge, and that a tangle's point is on its rings. Every scaling checks that `assemble` accepts its rings, and that each is directly inside the same ring as before. Overflow is checked at run time too, and would take billions of corners.
