@@ -29,7 +29,7 @@ pub fn index_of(count: Size, bounds_of: pure fn(Size) -> Bounds) -> Box<BoxIndex
   Box.of(divide(edit entries))
 }
 
-// allow(may-not-terminate): Each division halves how far apart the boxes' middles are, in x or in y.
+// allow(may-not-terminate): Each division halves how far apart the boxes' middles are, in x or y.
 // So however they're clustered, this goes at most 64 deep.
 fn divide(edit entries: [Entry]) -> BoxIndex {
   claim every entry in old entries { result.lists(entry.position, entry.bounds) }
