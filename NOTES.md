@@ -1,8 +1,5 @@
 # Notes
 
-## Open questions about the spec
-None.
-
 ## Rules that must always hold
 1. Reordering my rings, reversing them, starting them at another corner or repeating a corner never changes whether they're accepted, the area, or where any point lies.
 2. Rings that cross are always refused, and sound rings never are.
@@ -33,7 +30,7 @@ Assembling:
 - Where several edges are stacked, each is named in an overlap, and every stretch that two of them share is within one, but not every pair is listed. An edge that crosses the stack is named with any one of them.
 
 Repair:
-- If assembling would list crossings or corner crossings, repair refuses with those alone, in the same order, and `max_faults` counts only them. So a spike that passes through the middle of an edge is refused, but one with a corner at that point is removed, and so is a ring of two corners wherever it lies.
+- If assembling would list crossings or corner crossings, repair refuses with those alone, in the same order, and `max_faults` counts only them. So a spike through another edge is removed only if it has a corner there both going out and coming back. A ring of two corners is dropped wherever it lies.
 - Otherwise it refuses a tangle, and nothing else. It lists just one, with `has_more` false, so mending it can uncover another. A ring that's tangled with itself comes before any pair.
 - A tangle has one point, which is on each ring that it names. Cuts and spikes count as part of a ring.
 - A ring that covers nothing is dropped, and so is one that covers exactly what an earlier ring does. The shape is what an odd number of the rest cover.
