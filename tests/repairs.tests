@@ -143,3 +143,36 @@ test "no rings make an empty shape and an empty report" {
   result = polygons.repair([])
   expect result.shape.polygons.is_empty() and result.report == []
 }
+
+test "a spike through an edge needs a corner there both going out and coming back" {
+  neighbor = box(20, 0, 30, 10)
+  result = repaired("0,0 10,0 10,5 20,5 25,5 20,5 10,5 10,10 0,10 | {neighbor}")
+  expect result.layout() == ["0: 0,0 10,0 10,5 10,10 0,10", "1: {neighbor}"]
+  expect result.lines() == [
+    "the stretch from (10, 5) to (20, 5) was removed from ring 0 edge 2 (10, 5)-(20, 5)",
+    "the stretch from (20, 5) to (25, 5) was removed from ring 0 edge 3 (20, 5)-(25, 5)",
+  ]
+
+  expect refusal("0,0 10,0 10,5 20,5 25,5 10,5 10,10 0,10 | {neighbor}").lines()
+    == ["ring 0 edge 4 (25, 5)-(10, 5) crosses ring 1 edge 3 (20, 10)-(20, 0) at (20, 5)"]
+}
+
+test "an outline and the parcels that fill it leave nothing" {
+  result = repaired("{box(0, 0, 100, 100)} | {box(0, 0, 50, 100)} | {box(50, 0, 100, 100)}")
+  expect result.shape.polygons.is_empty()
+  expect result.lines() == [
+    "the stretch from (0, 0) to (0, 100) was removed from ring 0 edge 3 (0, 100)-(0, 0)",
+    "the stretch from (0, 0) to (100, 0) was removed from ring 0 edge 0 (0, 0)-(100, 0)",
+    "the stretch from (0, 100) to (100, 100) was removed from ring 0 edge 2 (100, 100)-(0, 100)",
+    "the stretch from (50, 0) to (50, 100) was removed from ring 1 edge 1 (50, 0)-(50, 100)",
+    "the stretch from (100, 0) to (100, 100) was removed from ring 0 edge 1 (100, 0)-(100, 100)",
+  ]
+}
+
+test "a notch that's given first is its shell's source" {
+  result = repaired("{box(4, 0, 6, 2)} | {box(0, 0, 10, 10)}")
+  expect result.layout() == ["0: 0,0 4,0 4,2 6,2 6,0 10,0 10,10 0,10"]
+  expect result.shape.twice_area() == 192
+  expect result.lines()
+    == ["the stretch from (4, 0) to (6, 0) was removed from ring 0 edge 0 (4, 0)-(6, 0)"]
+}

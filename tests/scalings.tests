@@ -251,3 +251,40 @@ test "rings that share a source are reported apart" {
   expect report == [:left_out(RingCorner { source: 0, corner: Point(30, 50) })]
   expect report[0].at().to_point() == Point(30, 50)
 }
+
+test "scaling can cut a repaired polygon in two, and a second repair splits it" {
+  whole = polygons.repair(drawn("{box(0, 0, 100, 100)} | 3,50 50,30 97,50 50,70")).shape
+  Scaled { shape, report } = polygons.scale(whole, 1, 10)
+  expect layout_of(shape) == ["0: {box(0, 0, 10, 10)} | 1: 0,5 5,7 10,5 5,3"] and report == []
+
+  cut = shape.polygons[0]
+  halves = polygons.repair([cut.shell.corners, cut.holes[0].corners]).shape
+  expect layout_of(halves) == ["0: 0,0 10,0 10,5 5,3 0,5", "0: 0,5 5,7 10,5 10,10 0,10"]
+  expect halves.polygons.map(polygon => polygon.twice_area()) == [80, 80]
+}
+
+test "rings that touch can collide when they're enlarged by a fraction" {
+  rings = "0,0 6,2 0,2 | 3,1 2,-4 4,-4"
+  expect refusal(rings, 3, 2).text() == "rounding would make ring 1 run into ring 0 near (3, 1)"
+
+  doubled = scaled(rings, 2, 1)
+  expect doubled.polygons.size == 2 and doubled.twice_area() == 88
+  expect report_of(rings, 2, 1) == []
+}
+
+test "enlarging can trim a corner, but it has to be in range first" {
+  expect layout_of(scaled("0,0 4,-10 3,1 200,100", 3, 2)) == ["0: 0,0 6,-15 4,2"]
+  expect report_of("0,0 4,-10 3,1 200,100", 3, 2) == ["ring 0 was trimmed, at (200, 100)"]
+  expect refusal("0,0 4,-10 3,1 2000000000,1000000000", 3, 2)
+    == :out_of_range(RingCorner { source: 0, corner: Point(2_000_000_000, 1_000_000_000) })
+}
+
+test "a hole is trimmed, and its island is left out" {
+  rings = "{box(501, 101, 503, 103)} | {sharp_triangle} | {box(-100, -100, 1100, 500)}"
+  shape = scaled(rings, 1, 10)
+  expect layout_of(shape) == ["2: {box(-10, -10, 110, 50)} | 1: 1,0 100,40 100,0"]
+  expect shape.twice_area() == 10_440
+  expect shape.locate(Point(0, 0)) == :inside and shape.locate(Point(50, 10)) == :outside
+  expect report_of(rings, 1, 10)
+    == ["ring 1 was trimmed, at (0, 0)", "ring 0 was left out, at (501, 101)"]
+}

@@ -1,5 +1,5 @@
 import polygons { HoleId, Location, Point, Shape }
-import ./drawing { drawn }
+import ./drawing { box, drawn }
 
 // An island, the land around its lake, a separate field, and the lake.
 const lake = "4,4 6,4 6,6 4,6 | 0,10 10,10 10,0 0,0 0,10 | 20,0 23,0 20,3 | 2,2 8,2 8,2 8,8 2,8"
@@ -47,6 +47,25 @@ test locate_by_lake {
   4, 4  => :border
   3, 3  => :outside
   15, 0 => :outside
+}
+
+// Counts the points from (0, 0) to (16, 16) that are inside, on the border and outside.
+fn counts_on_board(shape: Shape) -> List<Int> {
+  locations = List.filled_by(17 * 17, i => shape.locate(Point(i32(i / 17), i32(i % 17))))
+  Location.all.map(wanted => locations.count(location => location == wanted))
+}
+
+test "a chessboard's squares are located as polygons, and as holes" {
+  var squares = List<Text>()
+  for i in 0..8 {
+    for j in i % 2..8 by 2 { squares.push(box(2 * i, 2 * j, 2 * i + 2, 2 * j + 2)) }
+  }
+
+  expect counts_on_board(shape_of(squares.join(" | "))) == [32, 207, 50]
+
+  framed = shape_of("{squares.join(" | ")} | {box(-1, -1, 17, 17)}")
+  expect framed.polygons.map(polygon => polygon.holes.size) == [32]
+  expect counts_on_board(framed) == [50, 207, 32]
 }
 
 test "no rings make an empty shape" {
