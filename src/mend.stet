@@ -1,11 +1,11 @@
 // Turns rings whose edges don't cross into sound ones, around what an odd number of them cover.
 import ./cover { Cover, alternating_sides, cover_of }
-import ./edge { Edge, edges_of }
+import ./edge { edges_of }
 import ./fault { Tangle }
 import ./overlay { Stroke, overlay }
 import ./point { Point }
 import ./report { CopiedRing, Discard, EmptyCover, Stretch }
-import ./trace { Traced, trace_rings }
+import ./trace { Piece, Traced, trace_rings }
 
 pub data Mended { outlines: List<Traced>, report: List<Discard> }
 
@@ -65,14 +65,14 @@ fn edge_strokes(kept: [Cover], dropped: [Discard], rings: [List<Point>]) -> List
 
 // Returns the stretches where inside meets outside, as the pieces that `trace_rings` takes. Only
 // the covers' sides have weight, so no spike or cut is a piece's source.
-fn border_of(stretches: [Stroke]) -> List<Edge> {
-  var pieces = List<Edge>()
+fn border_of(stretches: [Stroke]) -> List<Piece> {
+  var pieces = List<Piece>()
   for Stroke { left, right, weight, edge } in stretches {
     if weight == 0 { continue }
 
     source = edge?.ring else panic("the border is on kept rings' edges")
     (from, to) = if weight > 0 { (left, right) } else { (right, left) }
-    pieces.push(Edge { ring: source, index: pieces.size, from, to })
+    pieces.push(Piece { from, to, source })
   }
 
   pieces

@@ -4,16 +4,18 @@ import ./edge { Edge }
 import ./point { Point }
 import ./sweep { Sweep }
 
+// A straight part of the border, which has the inside on its left.
+pub data Piece { from: Point, to: Point, source: Size }
+
 // `source` is the least of those of the ring's pieces.
 pub data Traced { corners: List<Point>, source: Size }
 
-// Where a walk along the border goes from one piece onto another. They're the same piece if it's
-// only touched there, on its right, by another's corner.
+// Where a walk along the border goes from one piece onto another, by their positions. They're the
+// same piece if it's only touched there, on its right, by another's corner.
 data Turn { at: Point, from: Size, onto: Size }
 
-// Each piece has the inside on its left, and is an Edge whose `ring` is its source and whose
-// `index` is its position in the list. Pieces may touch, but not cross or overlap.
-pub fn trace_rings(pieces: [Edge]) -> List<Traced> {
+// Pieces may touch, but not cross or overlap.
+pub fn trace_rings(pieces: [Piece]) -> List<Traced> {
   turns = turns_of(pieces)
   next = next_turns(turns)
   var rings = List<Traced>(), is_taken = List.filled(turns.size, false)
@@ -45,16 +47,21 @@ pub fn trace_rings(pieces: [Edge]) -> List<Traced> {
 
 // Returns the turns from left to right. Each is as far to the left as can be, so a walk never
 // leaves the part of the inside that it began beside.
-fn turns_of(pieces: [Edge]) -> List<Turn> {
+fn turns_of(pieces: [Piece]) -> List<Turn> {
+  // The sweep takes the edges of lists of points, so piece i is list i, with just its two ends.
+  edges = List.filled_by(pieces.size, i => {
+    Edge { ring: i, index: 0, from: pieces[i].from, to: pieces[i].to }
+  })
+
   var turns = List<Turn>()
-  for junction in Sweep(pieces) {
+  for junction in Sweep(edges) {
     at = junction.at.to_point() else panic("pieces that don't cross meet at corners")
     spokes = junction.rightward + junction.leftward.reversed()
     for i, spoke in spokes {
       is_arriving = spoke.is_rightward() == (i >= junction.rightward.size)
       clockwise = spokes[(i - 1).floor_mod(spokes.size)]
       if is_arriving {
-        turns.push(Turn { at, from: spoke.index, onto: clockwise.index })
+        turns.push(Turn { at, from: spoke.ring, onto: clockwise.ring })
       }
     }
   }
@@ -75,11 +82,12 @@ fn next_turns(turns: [Turn]) -> List<Size> {
 }
 
 // A point where a ring stays on the same piece isn't one of its corners.
-fn ring_along(path: [Turn], pieces: [Edge]) -> Traced {
-  var corners = List<Point>(), previous = path[path.size - 1].onto, source = pieces[previous].ring
+fn ring_along(path: [Turn], pieces: [Piece]) -> Traced {
+  var previous = path[path.size - 1].onto
+  var corners = List<Point>(), source = pieces[previous].source
   for turn in path {
     if turn.onto != previous { corners.push(turn.at) }
-    source = min(source, pieces[turn.onto].ring)
+    source = min(source, pieces[turn.onto].source)
     previous = turn.onto
   }
 

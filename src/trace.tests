@@ -3,9 +3,11 @@ import ./edge { edges_of }
 
 // Returns each ring from its least corner, after its source.
 fn traced(text: Str) -> List<Text> {
-  var pieces = List<Edge>()
-  for ring, points in drawn(text) {
-    for edge in edges_of(ring, points) { pieces.push(Edge { ..edge, index: pieces.size }) }
+  var pieces = List<Piece>()
+  for source, points in drawn(text) {
+    for Edge { from, to, .. } in edges_of(source, points) {
+      pieces.push(Piece { from, to, source })
+    }
   }
 
   trace_rings(pieces).map(Traced.text).sorted()
