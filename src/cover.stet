@@ -3,38 +3,55 @@
 // This is only for rings whose edges don't cross.
 import ./edge { Edge, edges_of }
 import ./fault { Tangle }
-import ./layers { depths_of }
-import ./overlay { Stroke, overlay }
+import ./layers { Side, depths_of }
+import ./overlay { Overlay, Segment }
 import ./point { Point, turn }
 import ./sweep { Sweep }
 
-// The sides are where the cover meets what's outside it. One weighs 1 if the cover is above it, and
-// otherwise -1.
-pub data Cover { ring: Size, sides: List<Stroke>, twice_area: i128 }
+pub data Cover { ring: Size, sides: List<Side>, twice_area: i128 }
+
+// A stretch of a ring, and what it adds to the ring's winding number on the way from below it to
+// above it.
+data Step { left: Point, right: Point, winding: Int }
 
 // Returns none if the ring covers nothing.
 pub fn cover_of(ring: Size, rings: [List<Point>]) -> Cover? fails Tangle {
   claim if fails Tangle(tangle) { tangle.is_in(rings) }
 
-  var sides = overlay(edges_of(ring, rings[ring]).map(Stroke.of))
-  sides.retain(side => side.weight != 0)
+  steps = steps_of(edges_of(ring, rings[ring]))
 
   // A ring that winds around all of its cover alike runs along each side equally often.
-  laps = (try sides.first()).weight.abs()
-  if sides.first_where(side => side.weight.abs() != laps) is some(uneven) {
+  laps = (try steps.first()).winding.abs()
+  if steps.first_where(step => step.winding.abs() != laps) is some(uneven) {
     fail tangle_of(ring, ring, uneven.left, rings)
   }
 
   var signed_area: i128 = 0
-  for side in sides {
-    signed_area += side.weight.sign() * turn(Point(0, 0), side.left, side.right)
+  for step in steps {
+    signed_area += step.winding.sign() * turn(Point(0, 0), step.left, step.right)
   }
 
-  direction = if signed_area < 0 { -1 } else { 1 }
-  for edit side in sides { side.weight = direction * side.weight.sign() }
+  is_counterclockwise = signed_area >= 0
+  sides = steps.map(step => {
+    Side { left: step.left, right: step.right, is_floor: (step.winding > 0) == is_counterclockwise }
+  })
 
   _ = depths_of([sides]) catch clash { fail tangle_of(ring, ring, clash.at, rings) }
   Cover { ring, sides, twice_area: signed_area.abs() }
+}
+
+// Leaves out the stretches where the edges cancel, as they do in a spike or a cut.
+fn steps_of(take edges: List<Edge>) -> List<Step> {
+  overlay = Overlay(edges, Segment.of)
+
+  // A ring that runs counterclockwise has rightward edges below it, so those add 1.
+  windings = overlay.totals(edge => if edge.is_rightward() { 1 } else { -1 })
+  var steps = List<Step>()
+  for i, Segment { left, right } in overlay.stretches {
+    if windings[i] != 0 { steps.push(Step { left, right, winding: windings[i] }) }
+  }
+
+  steps
 }
 
 // Returns the ends of the cover's straight sides. Two covers are the same exactly when these are.
@@ -54,24 +71,20 @@ pub fn Cover.outline(self) -> List<(Point, Point)> {
   straights
 }
 
-// Returns the sides of covers that all differ, with weights that add up to 1 in the area that an
-// odd number of them have, and to 0 elsewhere.
-pub fn alternating_sides(take covers: List<Cover>, rings: [List<Point>]) -> List<Stroke>
-    fails Tangle {
+// Returns how many of the others each cover lies within. They have to all differ.
+pub fn depths_among(covers: [Cover], rings: [List<Point>]) -> List<Size> fails Tangle {
   claim if fails Tangle(tangle) { tangle.is_in(rings) }
 
-  covers.sort_by(cover => -cover.twice_area)
-  depths = depths_of(covers.map(cover => cover.sides)) catch clash {
-    fail tangle_of(covers[clash.first].ring, covers[clash.second].ring, clash.at, rings)
+  var by_size: List<Size> = List.filled_by(covers.size, position => position)
+  by_size.sort_by(position => -covers[position].twice_area)
+  found = depths_of(by_size.map(position => covers[position].sides)) catch clash {
+    (a, b) = (covers[by_size[clash.first]], covers[by_size[clash.second]])
+    fail tangle_of(a.ring, b.ring, clash.at, rings)
   }
 
-  var sides = List<Stroke>()
-  for i, cover in covers {
-    sign = if depths[i] % 2 == 0 { 1 } else { -1 }
-    for side in cover.sides { sides.push(Stroke { ..side, weight: sign * side.weight }) }
-  }
-
-  sides
+  var depths: List<Size> = List.filled(covers.size, 0)
+  for rank, position in by_size { depths[position] = found[rank] }
+  depths
 }
 
 // A tangle is marked where it was found, if that's on both rings. Otherwise it's marked where they

@@ -24,7 +24,7 @@ test "covers are the same however their rings were drawn" {
 
 fn tangle_in(text: Str) -> Text? {
   rings = drawn(text)
-  _ = alternating_sides(covers_in(rings), rings) catch tangle {
+  _ = depths_among(covers_in(rings), rings) catch tangle {
     return "{tangle.first} and {tangle.second else tangle.first} at {tangle.at}"
   }
 

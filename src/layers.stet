@@ -4,33 +4,36 @@
 // opens directly within the same other one. Stacked sides are ordered as if each region had shrunk
 // slightly, and the smaller ones more. Only new neighbors are compared, so a deep stack isn't slow.
 import ./cursor_list { CursorList }
-import ./overlay { Stroke }
 import ./point { Point, sort_key, turn }
+
+// Where a region meets what's outside it. A floor has its region above it, and any other side has
+// it below. As in the sweep, a vertical side's left end is its bottom, and "above" is to its left.
+pub data Side { left: Point, right: Point, is_floor: Bool }
 
 // Two regions that share some area, where each has some that the other lacks. It's the same one
 // twice if its own sides don't pair up. `at` is the corner where that came to light.
 pub data Clash { first: Size, second: Size, at: Point }
 
-// A floor has its region above it, and any other side has it below.
-data Side { left: Point, right: Point, region: Size, is_floor: Bool }
+// A side, with the position of its region among those that were given.
+data RegionSide { left: Point, right: Point, region: Size, is_floor: Bool }
 
-data End { at: Point, side: Side }
+data End { at: Point, side: RegionSide }
 
 // `outer` is the region that another lies directly within, and `depth` counts all those around it.
 data Layer { outer: Size?, depth: Size }
 
 type Layers {
-  active: CursorList<Side>,  // The sides that the line cuts, from bottom to top.
-  layers: List<Layer?>,      // A region has none until the line reaches it.
+  active: CursorList<RegionSide>,  // The sides that the line cuts, from bottom to top.
+  layers: List<Layer?>,            // A region has none until the line reaches it.
 }
 
-// Returns how many others each region lies within. Each is given by its sides, whose weights are
-// positive if it's above them. The largest has to come first, and no two sides may cross.
-pub fn depths_of(regions: [List<Stroke>]) -> List<Size> fails Clash {
+// Returns how many others each region lies within. Each is given by its sides. The largest has to
+// come first, and no two sides may cross.
+pub fn depths_of(regions: [List<Side>]) -> List<Size> fails Clash {
   var ends = List<End>()
-  for region, strokes in regions {
-    for Stroke { left, right, weight, .. } in strokes {
-      side = Side { left, right, region, is_floor: weight > 0 }
+  for region, sides in regions {
+    for Side { left, right, is_floor } in sides {
+      side = RegionSide { left, right, region, is_floor }
       ends.extend([End { at: left, side }, End { at: right, side }])
     }
   }
@@ -45,7 +48,7 @@ pub fn depths_of(regions: [List<Stroke>]) -> List<Size> fails Clash {
 // Moves the line past a corner, and checks each side there that has a new neighbor below it. The
 // sides above the corner needn't be checked, since they're within the same regions as before.
 fn Layers.pass(edit self, at: Point, ends: [End]) {
-  var unsettled = List<Side>()
+  var unsettled = List<RegionSide>()
   for End { side, .. } in ends {
     if side.right != at { continue }
 
@@ -68,18 +71,18 @@ fn Layers.pass(edit self, at: Point, ends: [End]) {
   for side in unsettled { @settle(side, at) }
 }
 
-fn Layers.seek(edit self, side: Side, at: Point) {
+fn Layers.seek(edit self, side: RegionSide, at: Point) {
   @active.seek(other => is_below(other, side, at))
 }
 
 // Returns the side after the cursor, if the point is on it and isn't one of its ends.
-fn Layers.next_through(self, at: Point) -> Side? {
+fn Layers.next_through(self, at: Point) -> RegionSide? {
   side = try @active.next()
   if side.left < at < side.right and turn(side.left, side.right, at) == 0 { side } else { none }
 }
 
 // Compares two sides just before `at` if `side` ends there, and otherwise just after.
-fn is_below(other: Side, side: Side, at: Point) -> Bool {
+fn is_below(other: RegionSide, side: RegionSide, at: Point) -> Bool {
   height = turn(other.left, other.right, at)
   if height != 0 { return height > 0 }
 
@@ -88,12 +91,12 @@ fn is_below(other: Side, side: Side, at: Point) -> Bool {
 }
 
 // Going up through a stack, regions close from the smallest, and then open from the largest.
-fn Side.place_in_stack(self) -> Int {
+fn RegionSide.place_in_stack(self) -> Int {
   if @is_floor { @region } else { -1 - @region }
 }
 
 // Checks that a side opens or closes its region where it should.
-fn Layers.settle(edit self, side: Side, at: Point) {
+fn Layers.settle(edit self, side: RegionSide, at: Point) {
   @seek(side, at)
   found = if @active.previous() is some(below) { @region_above(below) } else { none }
   if side.is_floor and @layers[side.region] is none {
@@ -113,7 +116,7 @@ fn Layers.settle(edit self, side: Side, at: Point) {
   fail Clash { first: side.region, second: smaller, at }
 }
 
-fn Layers.region_above(self, side: Side) -> Size? {
+fn Layers.region_above(self, side: RegionSide) -> Size? {
   if side.is_floor { side.region } else { @layer_of(side.region).outer }
 }
 

@@ -5,9 +5,11 @@ type Small = i32 where 0 <= it <= 7
 // A box of height 1 on the x axis. Where two overlap, both their floors and their tops are stacked.
 data Span { left: i32, right: i32 }
 
-fn Span.sides(self) -> List<Stroke> {
+fn Span.sides(self) -> List<Side> {
   corners = [Point(@left, 0), Point(@right, 0), Point(@right, 1), Point(@left, 1)]
-  edges_of(0, corners).map(Stroke.of)
+  edges_of(0, corners).map(edge => {
+    Side { left: edge.left(), right: edge.right(), is_floor: edge.is_rightward() }
+  })
 }
 
 fn Span.holds(self, other: Span) -> Bool { @left <= other.left and other.right <= @right }
@@ -34,7 +36,7 @@ test "boxes in a row clash exactly when two of them overlap in part" (spans: Lis
 
 test "a region whose sides don't pair up clashes with itself" {
   (wide, narrow) = (Span { left: 0, right: 9 }.sides(), Span { left: 20, right: 22 }.sides())
-  backward = narrow.map(side => Stroke { ..side, weight: -side.weight })
+  backward = narrow.map(side => Side { ..side, is_floor: not side.is_floor })
   expect depths_of([wide + narrow]) == [0]
   expect depths_of([wide + backward]) fails Clash { first: 0, second: 0, .. }
   expect depths_of([backward]) fails Clash { first: 0, second: 0, .. }

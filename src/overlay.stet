@@ -1,83 +1,129 @@
-// Adds up segments that lie along each other, so that a stack of any depth becomes a single row.
+// Lays segments over each other, so that a stack of any depth becomes a single row of stretches.
 import ./edge { Edge }
 import ./point { Point, sort_key }
 
-// A segment with a weight, which is what it adds to the winding number on the way from below it to
-// above it. As in the sweep, a vertical one's left end is its bottom, and "above" is to its left.
-pub data Stroke { left: Point, right: Point, weight: Int, edge: Edge? }
+// As in the sweep, a vertical segment's left end is its bottom.
+pub data Segment { left: Point, right: Point }
 
-// A ring that runs counterclockwise has rightward edges below it, so those weigh 1.
-pub fn Stroke.of(edge: Edge) -> Stroke {
-  weight = if edge.is_rightward() { 1 } else { -1 }
-  Stroke { left: edge.left(), right: edge.right(), weight, edge }
+pub fn Segment.of(edge: Edge) -> Segment { Segment { left: edge.left(), right: edge.right() } }
+
+// The segments of some items, cut wherever another on the same line ends. Each stretch is there
+// once, so there are fewer than two for each item, however deep the stacks are.
+pub type Overlay<T: Plain> {
+  pub readonly stretches: List<Segment>,  // Those of one line come together, from left to right.
+  items: List<T>,
+  spans: List<Span>,  // One for each item.
 }
 
-// Cuts the strokes wherever another on the same line ends, and returns each stretch once. It has
-// the total weight of the strokes along it, and whichever of their edges is first in the input. If
-// that total isn't 0, weightless strokes are passed over, as they had no part in it.
-//
-// The stretches of one line come together, from left to right. There are fewer than two for each
-// stroke, however deep the stacks are.
-pub fn overlay(strokes: [Stroke]) -> List<Stroke> {
-  var stretches = List<Stroke>()
-  for _, row in strokes.group_by(line_of) {
-    if row.size == 1 { stretches.push(row[0]) } else { stretches.append(overlay_row(row)) }
+// Stands for `stretches[start..end]`.
+data Span { start: Size, end: Size }
+
+// In both of these, `item` is a position among the items.
+data Member { row: Size, item: Size }
+data End { at: Point, item: Size, is_left: Bool }
+
+pub fn Overlay.new(take items: List<T>, segment_of: fn(T) -> Segment) -> Overlay<T> {
+  members = members_by_row(items, segment_of)
+  var stretches = List<Segment>(), spans = List.filled(items.size, Span { start: 0, end: 0 })
+  var ends = List<End>()
+  stretches.reserve(items.size)
+  for row in members.chunks_by(member => member.row) {
+    // Most lines have just one item, which needs no cutting.
+    if row is [only] {
+      spans[only.item] = Span { start: stretches.size, end: stretches.size + 1 }
+      stretches.push(segment_of(items[only.item]))
+      continue
+    }
+
+    ends.clear()
+    for Member { item, .. } in row {
+      Segment { left, right } = segment_of(items[item])
+      ends.extend([End { at: left, item, is_left: true }, End { at: right, item, is_left: false }])
+    }
+
+    ends.sort_by_int(end => sort_key(end.at))
+    cut_row(ends, edit stretches, edit spans)
   }
 
-  stretches
+  Overlay { stretches, items, spans }
+}
+
+// Each line's items make a row, and the rows are numbered as they're met.
+fn members_by_row<T: Plain>(items: [T], segment_of: fn(T) -> Segment) -> List<Member> {
+  var rows = Map<Line, Size>()
+  var members = List.filled_by(items.size, item => {
+    Member { row: rows.get_or_insert(line_of(segment_of(items[item])), rows.size), item }
+  })
+
+  is_any_row_shared = rows.size < items.size
+  if is_any_row_shared { members.sort_by_int(member => member.row) }
+  members
 }
 
 // The least whole step along a line, and where the line is among those with that slope.
 data Line { run: Int, rise: Int, offset: i128 }
 
-fn line_of(stroke: Stroke) -> Line {
-  (width, height) = (Int(stroke.right.x) - stroke.left.x, Int(stroke.right.y) - stroke.left.y)
+fn line_of(segment: Segment) -> Line {
+  Segment { left, right } = segment
+  (width, height) = (Int(right.x) - left.x, Int(right.y) - left.y)
   steps = width.gcd(height)
   (run, rise) = (width / steps, height / steps)
-  Line { run, rise, offset: i128(run) * stroke.left.y - i128(rise) * stroke.left.x }
+  Line { run, rise, offset: i128(run) * left.y - i128(rise) * left.x }
 }
 
-// One end of the stroke at a position in its row.
-data End { at: Point, stroke: Size }
-
-fn overlay_row(row: [Stroke]) -> List<Stroke> {
-  var ends = List<End>()
-  for i, stroke in row {
-    ends.extend([End { at: stroke.left, stroke: i }, End { at: stroke.right, stroke: i }])
-  }
-
-  ends.sort_by_int(end => sort_key(end.at))
-
-  var stretches = List<Stroke>(), depth = 0, weight = 0
-  var named = Heap<Stroke>(), weighted = Heap<Stroke>()
-  for i, End { at, stroke: position } in ends {
-    stroke = row[position]
-    change = if at == stroke.left { 1 } else { -1 }
-    depth += change
-    weight += change * stroke.weight
-    if at == stroke.left and stroke.edge is not none {
-      named.push(stroke, has_earlier_edge)
-      if stroke.weight != 0 { weighted.push(stroke, has_earlier_edge) }
+// Takes the ends on one line, from left to right. Adds its stretches, and sets its items' spans.
+fn cut_row(ends: [End], edit stretches: List<Segment>, edit spans: [Span]) {
+  var depth = 0
+  for i, End { at, item, is_left } in ends {
+    if is_left {
+      spans[item].start = stretches.size
+      depth += 1
+    } else {
+      spans[item].end = stretches.size
+      depth -= 1
     }
 
-    if depth == 0 or ends[i + 1].at == at { continue }
+    if depth > 0 and ends[i + 1].at != at {
+      stretches.push(Segment { left: at, right: ends[i + 1].at })
+    }
+  }
+}
 
-    edge = if weight == 0 { first_edge(edit named, at) } else { first_edge(edit weighted, at) }
-    stretches.push(Stroke { left: at, right: ends[i + 1].at, weight, edge })
+// Returns, for each stretch, the sum over the items along it.
+pub fn Overlay.totals(self, amount_of: fn(T) -> Int) -> List<Int> {
+  // Each starts out as the change from the stretch before.
+  var totals = List.filled(@stretches.size, 0)
+  for position, Span { start, end } in @spans {
+    amount = amount_of(@items[position])
+    totals[start] += amount
+    if end < totals.size { totals[end] -= amount }
   }
 
-  stretches
+  for i in 1..totals.size { totals[i] += totals[i - 1] }
+  totals
 }
 
-// Returns the earliest edge that goes on past a point. One that has ended stays in the heap until
-// it comes to the top.
-fn first_edge(edit strokes: Heap<Stroke>, at: Point) -> Edge? {
-  while strokes.peek() is some(first) and first.right <= at { strokes.pop(has_earlier_edge) }
-  strokes.peek()?.edge
+// Returns, for each stretch, what `pick` gives for the first item along it that it gives anything
+// for.
+pub fn Overlay.firsts<T: Plain, U: Plain>(self, pick: fn(T) -> U?) -> List<U?> {
+  var waiting = List<Size>()
+  for position, item in @items {
+    if pick(item) is not none { waiting.push(position) }
+  }
+
+  waiting.sort_by_int(item => -@spans[item].start)
+
+  // An item that has ended stays in the heap until it comes to the top.
+  var begun = Heap<Size>()
+  List.filled_by(@stretches.size, stretch => {
+    while waiting.last() is some(next) and @spans[next].start == stretch {
+      begun.push(next, is_earlier)
+      _ = waiting.pop()
+    }
+
+    while begun.peek() is some(first) and @spans[first].end <= stretch { begun.pop(is_earlier) }
+    pick(@items[try begun.peek()])
+  })
 }
 
-fn has_earlier_edge(a: Stroke, b: Stroke) -> Bool {
-  a.edge is some(ours)
-    and b.edge is some(theirs)
-    and (ours.ring, ours.index) < (theirs.ring, theirs.index)
-}
+fn is_earlier(a: Size, b: Size) -> Bool { a < b }

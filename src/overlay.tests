@@ -1,48 +1,48 @@
 import ./edge { edges_of }
 
-fn describe(stroke: Stroke) -> Text {
-  "{stroke.left}-{stroke.right} weighs {stroke.weight} on edge {stroke.edge?.index else -1}"
+fn winding_of(edge: Edge) -> Int {
+  if edge.is_rightward() { 1 } else { -1 }
 }
 
 test "a spike cancels itself, and the rest of its line is left" {
-  ring = [Point(0, 0), Point(6, 0), Point(4, 0), Point(4, 4)]
-  expect overlay(edges_of(0, ring).map(Stroke.of)).map(describe) == [
-    "(0, 0)-(4, 0) weighs 1 on edge 0",
-    "(4, 0)-(6, 0) weighs 0 on edge 0",
-    "(4, 0)-(4, 4) weighs 1 on edge 2",
-    "(0, 0)-(4, 4) weighs -1 on edge 3",
-  ]
+  overlay = Overlay(edges_of(0, [Point(0, 0), Point(6, 0), Point(4, 0), Point(4, 4)]), Segment.of)
+  expect overlay.stretches.map(stretch => "{stretch.left}-{stretch.right}")
+    == ["(0, 0)-(4, 0)", "(4, 0)-(6, 0)", "(4, 0)-(4, 4)", "(0, 0)-(4, 4)"]
+  expect overlay.totals(winding_of) == [1, 0, 1, -1]
+  expect overlay.firsts(edge => some(edge.index)) == [0, 0, 2, 3]
 }
 
 type Small = i32 where 0 <= it <= 3
 
-fn Stroke.contains(self, other: Stroke) -> Bool {
-  other.left.is_on_segment(@left, @right) and other.right.is_on_segment(@left, @right)
+fn Edge.contains(self, stretch: Segment) -> Bool { @has(stretch.left) and @has(stretch.right) }
+
+// Some edges add nothing, and some are passed over.
+fn amount_of(edge: Edge) -> Int {
+  if edge.index % 4 == 1 { 0 } else { winding_of(edge) }
 }
 
-test "each stretch adds up the strokes along it" (points: List<(Small, Small)>) {
-  strokes = edges_of(0, points.map(((x, y)) => Point(x, y))).map(edge => {
-    stroke = Stroke.of(edge)
-    Stroke {
-      ..stroke,
-      weight: if edge.index % 4 == 1 { 0 } else { stroke.weight },
-      edge: if edge.index % 3 == 0 { none } else { stroke.edge },
-    }
-  })
+fn picked(edge: Edge) -> Edge? {
+  if edge.index % 3 == 0 { none } else { edge }
+}
 
-  stretches = overlay(strokes)
-  for stretch in stretches {
-    along = strokes.filter(stroke => stroke.contains(stretch))
+test "each stretch has the total and the first of the items along it" (
+  points: List<(Small, Small)>,
+) {
+  edges = edges_of(0, points.map(((x, y)) => Point(x, y)))
+  overlay = Overlay(edges, Segment.of)
+  (totals, firsts) = (overlay.totals(amount_of), overlay.firsts(picked))
+  expect totals.size == overlay.stretches.size == firsts.size
+  for i, stretch in overlay.stretches {
+    along = edges.filter(edge => edge.contains(stretch))
     expect not along.is_empty() and stretch.left < stretch.right
-    expect stretch.weight == along.sum(stroke => stroke.weight)
-    counted = along.filter(stroke => stretch.weight == 0 or stroke.weight != 0)
-    expect stretch.edge == counted.filter_map(stroke => stroke.edge).first()
+    expect totals[i] == along.sum(amount_of)
+    expect firsts[i] == along.filter_map(picked).first()
   }
 
-  // The stretches within a stroke run from one of its ends to the other, with no gap or overlap.
-  for stroke in strokes {
-    parts = stretches.filter(stretch => stroke.contains(stretch))
-    expect parts.map(part => part.left) + [stroke.right]
-      == [stroke.left] + parts.map(part => part.right)
+  // The stretches within an edge run from one of its ends to the other, with no gap or overlap.
+  for edge in edges {
+    parts = overlay.stretches.filter(stretch => edge.contains(stretch))
+    expect parts.map(part => part.left) + [edge.right()]
+      == [edge.left()] + parts.map(part => part.right)
   }
 }
