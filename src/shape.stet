@@ -1,4 +1,7 @@
-// Polygons with holes, and the shape that several of them make up.
+// Polygons with holes, and the shape that several of them make up. This file has what callers
+// use, and its parts have what only the package does.
+part shape/building, shape/ring_ids, shape/sources
+
 import ./box_index { BoxIndex, candidates, index_of }
 import ./centroid { Moments }
 import ./exact_point { ExactPoint }
@@ -8,16 +11,6 @@ import ./ring { Ring, normalized }
 
 // Stands for `shape.polygons[polygon].holes[hole]`.
 pub data HoleId { polygon: Size, hole: Size }
-
-// Stands for a polygon's shell, or for a hole. Unlike a source, no two rings share one.
-pub type RingId = shell(Size) | hole(HoleId)
-
-spec fn RingId.polygon(self) -> Size {
-  match self {
-    :shell(polygon) => polygon
-    :hole(hole) => hole.polygon
-  }
-}
 
 // What's inside a shell, apart from the holes directly inside it. An island in one of those holes
 // is another Polygon.
@@ -38,229 +31,6 @@ pub type Shape { pub readonly polygons: List<Polygon>, shell_index: Box<BoxIndex
   claim if @shell_index is some(index) {
     every position, polygon in @polygons { index.lists(position, polygon.shell.bounds()) }
   }
-
-// Says whether each island is in a hole that exists, of an earlier polygon.
-pub spec fn Shape.has_real_lakes(self) -> Bool {
-  every index, polygon in @polygons {
-    if polygon.island_in is some(lake) { lake.polygon < index and @has_hole(lake) }
-  }
-}
-
-pub spec fn Shape.has_hole(self, id: HoleId) -> Bool {
-  id.polygon < @polygons.size and id.hole < @polygons[id.polygon].holes.size
-}
-
-internal spec fn Shape.has_ring(self, id: RingId) -> Bool {
-  match id {
-    :shell(polygon) => polygon < @polygons.size
-    :hole(hole) => @has_hole(hole)
-  }
-}
-
-// Says whether the shape has each of the caller's rings once, as a shell or a hole, and no others.
-pub spec fn Shape.is_made_of(self, rings: [List<Point>]) -> Bool {
-  @is_part_of(rings) and every source in 0..rings.size { @uses_of(source) == 1 }
-}
-
-pub spec fn Shape.is_part_of(self, rings: [List<Point>]) -> Bool {
-  every polygon in @polygons {
-    polygon.shell.is_in(rings) and every hole in polygon.holes { hole.is_in(rings) }
-  }
-}
-
-pub spec fn Shape.uses_of(self, source: Int) -> Int {
-  @polygons.sum(polygon => polygon.uses_of(source))
-}
-
-spec fn Polygon.uses_of(self, source: Int) -> Int {
-  (if @shell.source == source { 1 } else { 0 }) + @holes.count(hole => hole.source == source)
-}
-
-internal fn Shape.new() -> Shape { Shape { polygons: [] } }
-
-// Returns the new polygon's position.
-internal fn Shape.add_shell(
-  edit self,
-  source: Size,
-  rings: [List<Point>],
-  island_in: HoleId?,
-) -> Size {
-  claim @gained(source, rings, old self)
-
-  @shell_index = none
-  @polygons.push(Polygon { shell: normalized(source, rings[source], :shell), holes: [], island_in })
-  @polygons.size - 1
-}
-
-internal fn Shape.add_hole(edit self, source: Size, rings: [List<Point>], polygon: Size) -> HoleId {
-  claim @gained(source, rings, old self)
-  claim @has_hole(result)
-
-  hole = @polygons[polygon].holes.size
-  @polygons[polygon].hole_index = none
-  @polygons[polygon].holes.push(normalized(source, rings[source], :hole))
-  HoleId { polygon, hole }
-}
-
-// Makes locating quick, until another ring is added.
-internal fn Shape.build_indexes(edit self) {
-  for edit polygon in @polygons {
-    polygon.hole_index = index_of(polygon.holes.size, hole => polygon.holes[hole].bounds())
-  }
-
-  @shell_index = index_of(@polygons.size, polygon => @polygons[polygon].shell.bounds())
-}
-
-// Says whether the shape has one more of the caller's rings than it had before.
-spec fn Shape.gained(self, source: Int, rings: [List<Point>], before: Shape) -> Bool {
-  (not before.is_part_of(rings) or @is_part_of(rings)) and every other: Int {
-    @uses_of(other) == before.uses_of(other) + if other == source { 1 } else { 0 }
-  }
-}
-
-// Returns the same shape, where a ring whose source was i has `sources[i]`.
-pub fn with_sources(take shape: Shape, sources: [Size]) -> Shape {
-  spec before = old shape
-  claim if every i in 0..sources.size { before.uses_of(i) == 1 } {
-    every source: Size { result.uses_of(source) == sources.count_of(source) }
-  }
-
-  claim if before.has_real_lakes() { result.has_real_lakes() }
-  claim every id: RingId {
-    if result.has_ring(id) {
-      before.has_ring(id)
-        and result.ring(id).corners == before.ring(id).corners
-        and sources.get(before.ring(id).source) == result.ring(id).source
-    }
-  }
-
-  for done, edit polygon in shape.polygons {
-    invariant every i in 0..done { shape.polygons[i].is_renamed(before.polygons[i], sources) }
-
-    polygon.rename(sources)
-  }
-
-  prove every source: Size {
-    shape.uses_of(source) == before.uses_through(sources, source)
-  } by {
-    prove every i in 0..shape.polygons.size {
-      shape.polygons[i].uses_of(source) == before.polygons[i].uses_through(sources, source)
-    }
-  }
-
-  prove every source: Size {
-    if every i in 0..sources.size { before.uses_of(i) == 1 } {
-      before.uses_through(sources, source) == sources.count_of(source)
-    }
-  } by {
-    if every i in 0..sources.size { before.uses_of(i) == 1 } {
-      each_source_is_used(before, sources, source)
-    }
-  }
-
-  shape
-}
-
-fn Polygon.rename(edit self, sources: [Size]) {
-  claim @is_renamed(old self, sources)
-
-  @shell.set_source(sources[@shell.source])
-  for edit hole in @holes { hole.set_source(sources[hole.source]) }
-}
-
-spec fn Polygon.is_renamed(self, before: Polygon, sources: [Size]) -> Bool {
-  @island_in == before.island_in
-    and is_renamed(@shell, before.shell, sources)
-    and @holes.size == before.holes.size
-    and every i in 0..@holes.size { is_renamed(@holes[i], before.holes[i], sources) }
-}
-
-spec fn is_renamed(ring: Ring, before: Ring, sources: [Size]) -> Bool {
-  ring.corners == before.corners and sources.get(before.source) == ring.source
-}
-
-// How many rings would have the source, if they were renamed.
-spec fn Shape.uses_through(self, sources: [Size], source: Size) -> Int {
-  @polygons.sum(polygon => polygon.uses_through(sources, source))
-}
-
-spec fn Polygon.uses_through(self, sources: [Size], source: Size) -> Int {
-  (if sources.get(@shell.source) == source { 1 } else { 0 })
-    + @holes.count(hole => sources.get(hole.source) == source)
-}
-
-proof fn each_source_is_used(shape: Shape, sources: [Size], source: Size) {
-  require every i in 0..sources.size { shape.uses_of(i) == 1 }
-  claim shape.uses_through(sources, source) == sources.count_of(source)
-
-  if sources.size > 0 {
-    last = sources.size - 1
-    each_source_is_used(shape, sources[..last], source)
-    if sources[last] == source {
-      prove every polygon in shape.polygons {
-        polygon.uses_through(sources, source)
-          == polygon.uses_through(sources[..last], source) + polygon.uses_of(last)
-      }
-
-      prove shape.uses_through(sources, source)
-        == shape.uses_through(sources[..last], source) + shape.uses_of(last)
-    }
-  }
-}
-
-// Each ring comes after those that surround it.
-internal fn Shape.ring_ids(self) -> List<RingId> {
-  claim every id: RingId { result.has(id) == @has_ring(id) }
-  claim every source: Int { @uses_among(result, source) == @uses_of(source) }
-
-  var ids = List<RingId>()
-  for polygon in 0..@polygons.size {
-    invariant every id: RingId { ids.has(id) == (@has_ring(id) and id.polygon() < polygon) }
-    invariant every source: Int {
-      @uses_among(ids, source) == @polygons[..polygon].sum(done => done.uses_of(source))
-    }
-
-    ids.push(:shell(polygon))
-    for hole in 0..@polygons[polygon].holes.size {
-      invariant every id: RingId {
-        ids.has(id)
-          == (@has_ring(id)
-            and id.polygon() <= polygon
-            and not (id is :hole(later) and later.polygon == polygon and later.hole >= hole))
-      }
-
-      invariant every source: Int {
-        @uses_among(ids, source)
-          == @polygons[..polygon].sum(done => done.uses_of(source))
-            + (if @polygons[polygon].shell.source == source { 1 } else { 0 })
-            + @polygons[polygon].holes[..hole].count(done => done.source == source)
-      }
-
-      ids.push(:hole(HoleId { polygon, hole }))
-    }
-  }
-
-  ids
-}
-
-internal spec fn Shape.uses_among(self, ids: [RingId], source: Int) -> Int {
-  ids.count(id => @has_ring(id) and @ring(id).source == source)
-}
-
-internal fn Shape.ring(self, id: RingId) -> read Ring {
-  match id {
-    :shell(polygon) => @polygons[polygon].shell
-    :hole(HoleId { polygon, hole }) => @polygons[polygon].holes[hole]
-  }
-}
-
-// Returns the ring directly around another: a hole's shell, or an island's hole.
-internal fn Shape.ring_around(self, id: RingId) -> RingId? {
-  match id {
-    :shell(polygon) => :hole(try @polygons[polygon].island_in)
-    :hole(hole) => :shell(hole.polygon)
-  }
-}
 
 // The area itself may end in a half, but twice the area is always whole.
 pub fn Polygon.twice_area(self) -> i128 {
@@ -375,4 +145,26 @@ pub spec fn Shape.location_of(self, point: Point) -> Location {
   index =
     @polygons.find_where(polygon => polygon.location_of(point) is not :outside) else return :outside
   @polygons[index].location_of(point)
+}
+
+// Says whether each island is in a hole that exists, of an earlier polygon.
+pub spec fn Shape.has_real_lakes(self) -> Bool {
+  every index, polygon in @polygons {
+    if polygon.island_in is some(lake) { lake.polygon < index and @has_hole(lake) }
+  }
+}
+
+pub spec fn Shape.has_hole(self, id: HoleId) -> Bool {
+  id.polygon < @polygons.size and id.hole < @polygons[id.polygon].holes.size
+}
+
+// Says whether the shape has each of the caller's rings once, as a shell or a hole, and no others.
+pub spec fn Shape.is_made_of(self, rings: [List<Point>]) -> Bool {
+  @is_part_of(rings) and every source in 0..rings.size { @uses_of(source) == 1 }
+}
+
+pub spec fn Shape.is_part_of(self, rings: [List<Point>]) -> Bool {
+  every polygon in @polygons {
+    polygon.shell.is_in(rings) and every hole in polygon.holes { hole.is_in(rings) }
+  }
 }
