@@ -24,7 +24,7 @@ import ./src/scaling {
   least_out_of_range, sources_of, stays_in_range,
 }
 import ./src/screen { Screened, screen_rings }
-import ./src/shape { with_sources }
+import ./src/shape { Provisional }
 import ./src/sweep { Sweep }
 import ./src/unscalable
 
@@ -164,12 +164,12 @@ pub fn repair(rings: [List<Point>], max_faults: Int? = none) -> Repaired fails I
   if not crossings.is_empty() { fail refusal(crossings, max_faults) }
 
   mended = mend(rings) catch tangle { fail Invalid { faults: [:tangle(tangle)], has_more: false } }
-  assembled = assemble(mended.outlines.map(outline => outline.corners), max_faults: 1) catch _ {
+  assembled = reassemble(mended.outlines.map(outline => outline.corners)) catch _ {
     panic("mended rings are sound")
   }
 
   sources = mended.outlines.map(outline => outline.source)
-  Repaired { shape: with_sources(assembled, sources), report: mended.report }
+  Repaired { shape: assembled.with_sources(sources), report: mended.report }
 }
 
 // The report has an entry for each ring that was left out or trimmed, in the original's order: each
@@ -213,12 +213,17 @@ pub fn scale(shape: Shape, numerator: Int, denominator: Int) -> Scaled fails Uns
   if least_out_of_range(shape, ratio) is some(corner) { fail :out_of_range(corner) }
 
   Draft { rings, origins, report } = draft_of(shape, ratio)
-  assembled = assemble(rings, max_faults: 1) catch invalid {
+  assembled = reassemble(rings) catch invalid {
     fail :collision(collision_of(invalid.faults[0], shape, ratio, origins))
   }
 
   if first_misplaced(assembled, shape, origins) is some(ring) { fail :misplaced(ring) }
-  Scaled { shape: with_sources(assembled, sources_of(shape, origins)), report }
+  Scaled { shape: assembled.with_sources(sources_of(shape, origins)), report }
+}
+
+// Assembles rings that repairing or scaling made, and gives up at the first fault.
+fn reassemble(rings: [List<Point>]) -> Provisional fails Invalid {
+  Provisional { shape: assemble(rings, max_faults: 1) }
 }
 
 spec fn are_crossings_in(faults: [Fault], rings: [List<Point>]) -> Bool {

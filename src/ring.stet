@@ -11,7 +11,9 @@ import ./point { Point, turn }
 pub type Role = shell | hole
 
 pub type Ring {
-  pub readonly source: Size,  // The ring's position in the input.
+  // The position in the input of the ring that this came from. After a repair, several can have the
+  // same one.
+  pub readonly source: Size,
   // They start at the least one, which isn't repeated at the end.
   pub readonly corners: List<Point>,
   pub readonly twice_area: i128,  // Of all that the ring surrounds.

@@ -6,7 +6,7 @@ import ./loss { Loss, times_left_out }
 import ./point { Point }
 import ./ratio { Ratio }
 import ./ring { Ring }
-import ./shape { RingId, Shape }
+import ./shape { Provisional, RingId, Shape }
 import ./trim { Trimmed, trim }
 import ./unscalable { Collision, RingCorner }
 
@@ -201,12 +201,12 @@ fn squared_distance(a: Point, b: Point) -> i128 {
 
 // Returns the first ring of an assembled draft that isn't directly inside the same ring as before.
 // Sound rings can still be misplaced: a small one can jump an edge, or outlast the ring around it.
-pub fn first_misplaced(assembled: Shape, shape: Shape, origins: [RingId]) -> RingCorner? {
+pub fn first_misplaced(assembled: Provisional, shape: Shape, origins: [RingId]) -> RingCorner? {
   claim if result is some(found) { has_corner(shape, found.source, found.corner) }
 
-  for id in assembled.ring_ids() {
-    origin = origins[assembled.ring(id).source]
-    around = assembled.ring_around(id).map(outer => origins[assembled.ring(outer).source])
+  for id in assembled.shape.ring_ids() {
+    origin = origins[assembled.position_of(id)]
+    around = assembled.shape.ring_around(id).map(outer => origins[assembled.position_of(outer)])
     if around != shape.ring_around(origin) {
       ring = shape.ring(origin)
       return RingCorner { source: ring.source, corner: ring.corners[0] }
