@@ -7,6 +7,7 @@
 
 pub module
 
+import ./src/discard
 import ./src/edge
 import ./src/exact_point
 import ./src/fault { has_rings_first }
@@ -17,12 +18,12 @@ import ./src/nesting { Nesting }
 import ./src/outline
 import ./src/point
 import ./src/ratio { Ratio }
-import ./src/report
 import ./src/ring
-import ./src/scaling {
-  Draft, collision_of, draft_of, first_misplaced, has_corner, is_least_out_of_range, is_scaled_from,
-  least_out_of_range, sources_of, stays_in_range,
-}
+import ./src/ring_corner { has_corner }
+import ./src/scaling/collision { collision_of }
+import ./src/scaling/draft { Draft, draft_of, is_scaled_from, sources_of }
+import ./src/scaling/misplaced { first_misplaced }
+import ./src/scaling/range { is_least_out_of_range, least_out_of_range, stays_in_range }
 import ./src/screen { Screened, screen_rings }
 import ./src/shape { Provisional }
 import ./src/sweep { Sweep }
@@ -46,14 +47,14 @@ pub type Contact = fault.Contact
 pub type Overlap = fault.Overlap
 pub type Tangle = fault.Tangle
 
-pub type Discard = report.Discard
-pub type EmptyCover = report.EmptyCover
-pub type CopiedRing = report.CopiedRing
-pub type Stretch = report.Stretch
+pub type Discard = discard.Discard
+pub type EmptyCover = discard.EmptyCover
+pub type CopiedRing = discard.CopiedRing
+pub type Stretch = discard.Stretch
 
 pub type Loss = loss.Loss
 pub type Unscalable = unscalable.Unscalable
-pub type RingCorner = unscalable.RingCorner
+pub type RingCorner = ring_corner.RingCorner
 pub type Collision = unscalable.Collision
 
 // Why rings were refused. The faults of whole rings come first, and then the rest from left to

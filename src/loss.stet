@@ -1,6 +1,6 @@
 // What scaling left out or trimmed, and where. Every corner here is as it was before scaling.
 import ./exact_point { ExactPoint }
-import ./unscalable { RingCorner }
+import ./ring_corner { RingCorner }
 
 pub type Loss =
   | left_out(RingCorner)  // The first corner of a ring that isn't in the scaled shape.

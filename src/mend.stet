@@ -1,11 +1,11 @@
 // Turns rings whose edges don't cross into sound ones, around what an odd number of them cover.
 import ./cover { Cover, cover_of, depths_among }
+import ./discard { CopiedRing, Discard, EmptyCover, Stretch }
 import ./edge { Edge, edges_of }
 import ./fault { Tangle }
 import ./layers { Side }
 import ./overlay { Overlay, Segment }
 import ./point { Point }
-import ./report { CopiedRing, Discard, EmptyCover, Stretch }
 import ./trace { Piece, Traced, trace_rings }
 
 pub data Mended { outlines: List<Traced>, report: List<Discard> }

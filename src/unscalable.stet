@@ -1,14 +1,12 @@
 // Why a shape can't be scaled, and where. Every corner here is as it was before scaling.
 import ./exact_point { ExactPoint }
 import ./point { Point }
+import ./ring_corner { RingCorner }
 
 pub type Unscalable =
   | out_of_range(RingCorner)  // The least corner that would leave the range of coordinates.
   | collision(Collision)
   | misplaced(RingCorner)  // The first corner of a ring that would no longer be nested as it was.
-
-// A corner, and the source of a ring that has it.
-pub data RingCorner { source: Size, corner: Point }
 
 // A ring that rounding would make cross or overlap the one whose source is `other`. If that's none,
 // the ring would cross, overlap or touch itself. `corner` is where it comes too close.
