@@ -14,6 +14,8 @@ pub fn collision_of(fault: Fault, shape: Shape, ratio: Ratio, origins: [RingId])
 
   culprit = culprit_of(fault)
   ring = shape.ring(origins[culprit.ring])
+
+  // The draft doesn't keep where its corners came from, so that's worked out again for this ring.
   corners = scaled_corners(ring, ratio).corners
   position = match culprit.part {
     :whole_ring => 0
@@ -33,19 +35,14 @@ pub fn collision_of(fault: Fault, shape: Shape, ratio: Ratio, origins: [RingId])
 }
 
 // A part of a draft's ring, and the ring that it's too close to.
-data Culprit { ring: Size, part: Part, at: Point, other: Size }
+data Culprit { ring: Size, part: Part, other: Size }
 
 // The numbers are those of the draft's edges.
 type Part = whole_ring | start_of(Size) | end_of(Size)
 
 fn culprit_of(fault: Fault) -> Culprit {
   match fault {
-    :duplicate_ring(twin) => Culprit {
-      ring: twin.ring,
-      part: :whole_ring,
-      at: twin.at,
-      other: twin.original,
-    }
+    :duplicate_ring(twin) => Culprit { ring: twin.ring, part: :whole_ring, other: twin.original }
     :crossing(Crossing { first, second, at }) => nearest_end(first, second, at.rounded())
     :corner_crossing(Contact { first, second, at }) | :self_touch(Contact { first, second, at }) =>
       nearest_end(first, second, at)
@@ -58,13 +55,16 @@ fn culprit_of(fault: Fault) -> Culprit {
 // also the nearest to the other edge, so that's where the gap was narrow.
 fn nearest_end(a: Edge, b: Edge, at: Point) -> Culprit {
   ends = ends_of(a, b.ring) + ends_of(b, a.ring)
-  ends.min_by(end => squared_distance(end.at, at)) else panic("edges have ends")
+  ends.min_by(end => squared_distance(end.at, at))?.culprit else panic("edges have ends")
 }
 
-fn ends_of(edge: Edge, other: Size) -> List<Culprit> {
+data End { at: Point, culprit: Culprit }
+
+fn ends_of(edge: Edge, other: Size) -> List<End> {
+  Edge { ring, index, from, to } = edge
   [
-    Culprit { ring: edge.ring, part: :start_of(edge.index), at: edge.from, other },
-    Culprit { ring: edge.ring, part: :end_of(edge.index), at: edge.to, other },
+    End { at: from, culprit: Culprit { ring, part: :start_of(index), other } },
+    End { at: to, culprit: Culprit { ring, part: :end_of(index), other } },
   ]
 }
 

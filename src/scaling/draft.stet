@@ -67,6 +67,9 @@ pub fn draft_of(shape: Shape, ratio: Ratio) -> Draft {
   draft
 }
 
+// Returns a ring's corners as a draft has them, each with the positions in the ring that it came
+// from. A draft doesn't keep those positions, since only a collision needs them, and for just one
+// ring. Keeping them all would cost every scaling some time, and a fifth more memory.
 pub fn scaled_corners(ring: Ring, ratio: Ratio) -> Trimmed {
   trim(ring.corners.map(corner => ratio.apply(corner) else panic("it's in range")))
 }
