@@ -93,45 +93,10 @@ pub fn assemble(rings: [List<Point>], max_faults: Int? = none) -> Shape fails In
 
   claim if fails Invalid { faults: listed, .. } { has_rings_first(listed) }
   claim if fails Invalid { faults: listed, has_more } {
-    if max_faults is some(limit) {
-      listed.size == limit or (listed.size < limit and not has_more)
-    } else {
-      not has_more
-    }
+    keeps_to_limit(listed, has_more, max_faults)
   }
 
-  Screened { faults: ring_faults, edges } = screen_rings(rings)
-  var faults = ring_faults, nesting = Nesting(rings.size)
-  for junction in Sweep(edges) {
-    invariant every edge: Edge {
-      _rest.copies_of(edge) <= if edge.is_in(rings) { 1 } else { 0 }
-    }
-
-    invariant every fault in faults { fault.is_in(rings) and fault is not :tangle(_) }
-    invariant has_rings_first(faults)
-    invariant nesting.is_valid(rings)
-    invariant every edge: Edge {
-      if faults.is_empty() and edge.is_in(rings) {
-        _rest.awaits(edge) or nesting.has_placed(edge.ring)
-      }
-    }
-
-    invariant every edge: Edge {
-      if faults.is_empty() and edge.is_in(rings) {
-        _rest.awaits(edge) or any faults_at(checked, _) returned problems {
-          checked.starts(edge) and problems.is_empty()
-        }
-      }
-    }
-
-    faults.append(faults_at(junction, rings))
-    if max_faults is some(limit) and faults.size > limit { break }
-    if faults.is_empty() { nesting.visit(junction, rings) }
-  }
-
-  if faults.is_empty() { return nesting.into_shape() }
-
-  fail refusal(faults, max_faults)
+  check_rings(rings, :assembling, max_faults).into_shape()
 }
 
 // The report has the dropped rings in input order, and then the stretches from left to right.
@@ -154,16 +119,10 @@ pub fn repair(rings: [List<Point>], max_faults: Int? = none) -> Repaired fails I
   }
 
   claim if fails Invalid { faults: listed, has_more } {
-    if max_faults is some(limit) {
-      listed.size == limit or (listed.size < limit and not has_more)
-    } else {
-      not has_more
-    }
+    keeps_to_limit(listed, has_more, max_faults)
   }
 
-  crossings = crossings_in(rings, max_faults)
-  if not crossings.is_empty() { fail refusal(crossings, max_faults) }
-
+  _ = check_rings(rings, :repairing, max_faults)
   mended = mend(rings) catch tangle { fail Invalid { faults: [:tangle(tangle)], has_more: false } }
   assembled = reassemble(mended.outlines.map(outline => outline.corners)) catch _ {
     panic("mended rings are sound")
@@ -227,36 +186,94 @@ fn reassemble(rings: [List<Point>]) -> Provisional fails Invalid {
   Provisional { shape: assemble(rings, max_faults: 1) }
 }
 
-spec fn are_crossings_in(faults: [Fault], rings: [List<Point>]) -> Bool {
-  every fault in faults {
-    fault is :crossing(_) | :corner_crossing(_) and fault.is_in(rings)
+// Assembling refuses every fault, and nests the rings on the way. Repairing only refuses crossings
+// and corner crossings, and nests nothing, since its rings may not be sound yet.
+type Purpose = assembling | repairing
+
+// Sweeps over the caller's rings, and fails with the faults that the purpose refuses. It stops
+// once it has more than `max_faults`.
+fn check_rings(rings: [List<Point>], purpose: Purpose, max_faults: Int?) -> Nesting fails Invalid {
+  require (max_faults else 1) >= 1
+
+  claim if succeeds and purpose is :assembling {
+    result.is_valid(rings) and every ring in 0..rings.size { result.has_placed(ring) }
   }
-}
 
-// Stops once it has more than `max_faults`.
-fn crossings_in(rings: [List<Point>], max_faults: Int?) -> List<Fault> {
-  claim are_crossings_in(result, rings)
+  claim every edge: Edge {
+    if succeeds and purpose is :assembling and edge.is_in(rings) {
+      any faults_at(checked, _) returned problems { checked.starts(edge) and problems.is_empty() }
+    }
+  }
 
-  var crossings = List<Fault>()
-  for junction in Sweep(screen_rings(rings).edges) {
+  claim if fails Invalid { faults: listed, has_more } {
+    are_refusable(listed, rings, purpose) and keeps_to_limit(listed, has_more, max_faults)
+  }
+
+  is_assembling = purpose is :assembling
+  Screened { faults: ring_faults, edges } = screen_rings(rings)
+  var faults: List<Fault> = if is_assembling { ring_faults } else { [] }
+  var nesting = Nesting(if is_assembling { rings.size } else { 0 })
+  for junction in Sweep(edges) {
     invariant every edge: Edge {
       _rest.copies_of(edge) <= if edge.is_in(rings) { 1 } else { 0 }
     }
 
-    invariant are_crossings_in(crossings, rings)
-
-    for fault in faults_at(junction, rings) {
-      if fault is :crossing(_) | :corner_crossing(_) { crossings.push(fault) }
+    invariant are_refusable(faults, rings, purpose)
+    invariant if is_assembling { nesting.is_valid(rings) }
+    invariant every edge: Edge {
+      if is_assembling and faults.is_empty() and edge.is_in(rings) {
+        _rest.awaits(edge) or nesting.has_placed(edge.ring)
+      }
     }
 
-    if max_faults is some(limit) and crossings.size > limit { break }
+    invariant every edge: Edge {
+      if is_assembling and faults.is_empty() and edge.is_in(rings) {
+        _rest.awaits(edge) or any faults_at(checked, _) returned problems {
+          checked.starts(edge) and problems.is_empty()
+        }
+      }
+    }
+
+    var found = faults_at(junction, rings)
+    if not is_assembling {
+      found.retain(fault => fault is :crossing(_) | :corner_crossing(_))
+    }
+
+    faults.append(found)
+    if max_faults is some(limit) and faults.size > limit { break }
+    if is_assembling and faults.is_empty() { nesting.visit(junction, rings) }
   }
 
-  crossings
+  if faults.is_empty() { return nesting }
+
+  fail refusal(faults, max_faults)
 }
 
 fn refusal(take faults: List<Fault>, max_faults: Int?) -> Invalid {
   found = faults.size
   if max_faults is some(limit) { faults.truncate(limit) }
   Invalid { has_more: found > faults.size, faults }
+}
+
+// Says whether there are at most `max_faults` faults, and exactly that many if there are more.
+spec fn keeps_to_limit(faults: [Fault], has_more: Bool, max_faults: Int?) -> Bool {
+  if max_faults is some(limit) {
+    faults.size == limit or (faults.size < limit and not has_more)
+  } else {
+    not has_more
+  }
+}
+
+spec fn are_crossings_in(faults: [Fault], rings: [List<Point>]) -> Bool {
+  every fault in faults {
+    fault is :crossing(_) | :corner_crossing(_) and fault.is_in(rings)
+  }
+}
+
+spec fn are_refusable(faults: [Fault], rings: [List<Point>], purpose: Purpose) -> Bool {
+  match purpose {
+    :assembling => has_rings_first(faults)
+      and every fault in faults { fault.is_in(rings) and fault is not :tangle(_) }
+    :repairing => are_crossings_in(faults, rings)
+  }
 }
