@@ -4,7 +4,7 @@ import ./bounds { Bounds }
 import ./point { Point }
 
 // This many boxes are as quick to look at one by one.
-const few = 16
+const max_leaf_size = 16
 
 // A box, and its position in the list that was indexed.
 data Entry { bounds: Bounds, position: Size }
@@ -23,7 +23,7 @@ pub spec fn BoxIndex.lists(self, position: Int, box: Bounds) -> Bool {
 
 // Returns none if there are too few boxes to need an index.
 pub fn index_of(count: Size, bounds_of: pure fn(Size) -> Bounds) -> Box<BoxIndex>? {
-  if count <= few { return none }
+  if count <= max_leaf_size { return none }
 
   var entries = List.filled_by(count, position => Entry { bounds: bounds_of(position), position })
   Box.of(divide(edit entries))
@@ -34,7 +34,7 @@ pub fn index_of(count: Size, bounds_of: pure fn(Size) -> Bounds) -> Box<BoxIndex
 fn divide(edit entries: [Entry]) -> BoxIndex {
   claim every entry in old entries { result.lists(entry.position, entry.bounds) }
 
-  if entries.size > few and divider_of(entries) is some(divider) {
+  if entries.size > max_leaf_size and divider_of(entries) is some(divider) {
     count = partition(edit entries, divider)
     spec parted = entries
     (first, second) = (divide(edit entries[..count]), divide(edit entries[count..]))
@@ -56,7 +56,7 @@ fn partition(edit entries: [Entry], divider: Divider) -> Size {
 
   var count = 0
   for i in 0..entries.size {
-    if not divider.is_before(entries[i].bounds) {
+    if not is_past(entries[i].bounds, divider) {
       entries.swap(count, i)
       count += 1
     }
@@ -68,10 +68,11 @@ fn partition(edit entries: [Entry], divider: Divider) -> Size {
 // An upright or a level line, at an x or a y.
 type Divider = upright(Int) | level(Int)
 
-fn Divider.is_before(self, box: Bounds) -> Bool {
-  match self {
-    :upright(x) => x < box.middle().x
-    :level(y) => y < box.middle().y
+// Says whether a box's middle is to the right of the divider, or above it.
+fn is_past(box: Bounds, divider: Divider) -> Bool {
+  match divider {
+    :upright(x) => box.middle().x > x
+    :level(y) => box.middle().y > y
   }
 }
 
@@ -103,20 +104,27 @@ pub fn Candidates.count(self) -> Size {
   }
 }
 
-pub fn Candidates.at(self, turn: Size) -> Size {
+pub fn Candidates.at(self, step: Size) -> Size {
   match self {
-    :all(_) => turn
-    :listed(positions) => positions[turn]
+    :all(_) => step
+    :listed(positions) => positions[step]
   }
 }
 
-// Says whether a position comes up at some turn from `start` on.
+// Says whether a position comes up at some step from `start` on.
 pub spec fn Candidates.has_from(self, start: Int, position: Int) -> Bool {
   match self {
     :all(count) => start <= position < count
-    :listed(positions) => any turn in max(start, 0)..positions.size { positions[turn] == position }
+    :listed(positions) => any step in max(start, 0)..positions.size { positions[step] == position }
   }
 }
+
+// Collecting a box and sorting it costs many times as much as a plain look at it. So if more than
+// a small share of the boxes hold a point, beyond a few, it's quicker to look at them all.
+const always_listed = 16
+const boxes_per_listed = 32
+
+fn max_listed(count: Size) -> Int { always_listed + count / boxes_per_listed }
 
 // Of `count` boxes, returns at least those that hold the point.
 pub fn candidates(index: Box<BoxIndex>?, count: Size, point: Point) -> Candidates {
@@ -129,9 +137,8 @@ pub fn candidates(index: Box<BoxIndex>?, count: Size, point: Point) -> Candidate
       }
   }
 
-  // If many of the boxes hold the point, it's quicker to look at all than to sort those.
   var near = List<Size>()
-  if index is some(boxes) and boxes.collect(point, edit near, few + count / 32) {
+  if index is some(boxes) and boxes.collect(point, edit near, max_listed(count)) {
     near.sort()
     return :listed(near)
   }

@@ -16,7 +16,7 @@ fn some_boxes(edit rng: Rng) -> List<Bounds> {
   })
 }
 
-fn Candidates.list(self) -> List<Size> { List.filled_by(@count(), turn => @at(turn)) }
+fn Candidates.list(self) -> List<Size> { List.filled_by(@count(), step => @at(step)) }
 
 test "the candidates are just the boxes that hold a point, unless many do" (seed: Int) {
   var rng = random.new(seed)
@@ -25,7 +25,7 @@ test "the candidates are just the boxes that hold a point, unless many do" (seed
   positions: List<Size> = List.filled_by(boxes.size, i => i)
   for point in boxes.flat_map(box => [box.low, box.middle(), box.high]) {
     holding = positions.filter(i => boxes[i].has(point))
-    is_narrowed = boxes.size > few and holding.size <= few + boxes.size / 32
+    is_narrowed = boxes.size > max_leaf_size and holding.size <= 16 + boxes.size / 32
     expect candidates(index, boxes.size, point).list()
       == if is_narrowed { holding } else { positions }
   }

@@ -4,7 +4,7 @@ import ./outline {
   Location, Measure, along, around, backward, is_same_outline, location_in, twice_area_of,
 }
 import ./path_index { PathIndex, edge_tally }
-import ./point { Point, turn }
+import ./point { Point, turn, wedge }
 
 // With y pointing up, a shell runs counterclockwise and a hole clockwise, so that the filled side
 // is always on the left.
@@ -82,10 +82,10 @@ pub fn Ring.locate(self, point: Point) -> Location {
   if tally.is_on_path { :border } else if tally.is_odd { :inside } else { :outside }
 }
 
-// The total over the edges that end at the first `count` corners.
-spec fn so_far(corners: [Point], count: Int, measure: Measure) -> Int {
+// The shoelace formula's total over the edges that end at the first `count` corners.
+spec fn shoelace_so_far(corners: [Point], count: Int) -> Int {
   if not 0 < count <= corners.size { return 0 }
-  outline.term(measure, corners[corners.size - 1], corners[0]) + along(corners[..count], measure)
+  wedge(corners[corners.size - 1], corners[0]) + along(corners[..count], :shoelace)
 }
 
 // The result is positive if the corners run counterclockwise.
@@ -96,7 +96,7 @@ fn twice_signed_area(corners: [Point]) -> i128 {
   var total: i128 = 0
   for index, corner in corners {
     invariant previous == corners[if index == 0 { corners.size - 1 } else { index - 1 }]
-    invariant total == so_far(corners, index, :shoelace)
+    invariant total == shoelace_so_far(corners, index)
 
     total += turn(Point(0, 0), previous, corner)
     previous = corner

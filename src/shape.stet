@@ -89,16 +89,16 @@ pub fn Polygon.locate(self, point: Point) -> Location {
   if in_shell is not :inside { return in_shell }
 
   near = candidates(@hole_index, @holes.size, point)
-  for turn in 0..near.count() {
+  for step in 0..near.count() {
     invariant every position, hole in @holes {
-      near.has_from(turn, position) or location_in(hole.corners, point) is :outside
+      near.has_from(step, position) or location_in(hole.corners, point) is :outside
     }
 
-    prove every hole in @holes[..min(near.at(turn), @holes.size)] {
+    prove every hole in @holes[..min(near.at(step), @holes.size)] {
       location_in(hole.corners, point) is :outside
     }
 
-    match @holes[near.at(turn)].locate(point) {
+    match @holes[near.at(step)].locate(point) {
       :inside => return :outside
       :border => return :border
       :outside => {}
@@ -114,16 +114,16 @@ pub fn Shape.locate(self, point: Point) -> Location {
     == every polygon in @polygons { polygon.location_of(point) is :outside }
 
   near = candidates(@shell_index, @polygons.size, point)
-  for turn in 0..near.count() {
+  for step in 0..near.count() {
     invariant every position, polygon in @polygons {
-      near.has_from(turn, position) or polygon.location_of(point) is :outside
+      near.has_from(step, position) or polygon.location_of(point) is :outside
     }
 
-    prove every polygon in @polygons[..min(near.at(turn), @polygons.size)] {
+    prove every polygon in @polygons[..min(near.at(step), @polygons.size)] {
       polygon.location_of(point) is :outside
     }
 
-    location = @polygons[near.at(turn)].locate(point)
+    location = @polygons[near.at(step)].locate(point)
     if location is not :outside { return location }
   }
 
