@@ -47,6 +47,7 @@ fn steps_of(take edges: List<Edge>) -> List<Step> {
   // A ring that runs counterclockwise has rightward edges below it, so those add 1.
   windings = overlay.totals(edge => if edge.is_rightward() { 1 } else { -1 })
   var steps = List<Step>()
+  steps.reserve(windings.size)
   for i, Segment { left, right } in overlay.stretches {
     if windings[i] != 0 { steps.push(Step { left, right, winding: windings[i] }) }
   }

@@ -51,6 +51,7 @@ pub fn Overlay.new(take items: List<T>, segment_of: fn(T) -> Segment) -> Overlay
 // Each line's items make a row, and the rows are numbered as they're met.
 fn members_by_row<T: Plain>(items: [T], segment_of: fn(T) -> Segment) -> List<Member> {
   var rows = Map<Line, Size>()
+  rows.reserve(items.size)
   var members = List.filled_by(items.size, item => {
     Member { row: rows.get_or_insert(line_of(segment_of(items[item])), rows.size), item }
   })
