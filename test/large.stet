@@ -5,17 +5,7 @@
 // the fingers.
 import polygons { Edge, HoleId, Invalid, Location, Point, Repaired, Scaled, Shape, Unscalable }
 import random
-
-fn at(x: Int, y: Int) -> Point { Point(i32(x), i32(y)) }
-
-fn square(left: Int, bottom: Int, side: Int) -> List<Point> {
-  [
-    at(left, bottom),
-    at(left + side, bottom),
-    at(left + side, bottom + side),
-    at(left, bottom + side),
-  ]
-}
+import ./support/figures { arches, at, fan, square }
 
 fn confirm(holds: Bool, what: Str) {
   if not holds { panic("wrong {what}") }
@@ -32,7 +22,7 @@ fn timed(name: Str, rings: [List<Point>], max_faults: Int? = none) -> Shape {
   shape
 }
 
-fn refusal(name: Str, rings: [List<Point>], max_faults: Int? = none) -> Invalid {
+fn timed_refusal(name: Str, rings: [List<Point>], max_faults: Int? = none) -> Invalid {
   _ = timed(name, rings, max_faults) catch invalid { return invalid }
   panic("the {name} was accepted")
 }
@@ -62,7 +52,7 @@ fn confirm_crossings(rings: [List<Point>], invalid: Invalid) {
 }
 
 // One ring with long slanted teeth, whose bounding boxes all overlap.
-fn comb(teeth: Int) {
+fn confirm_comb(teeth: Int) {
   height = 1_000_000_000
   var ring: List<Point> = [at(2 * teeth, 0), at(2 * teeth, -1), at(0, -1)]
   for i in 0..teeth { ring.extend([at(2 * i, 0), at(2 * i + height, height)]) }
@@ -77,7 +67,7 @@ fn comb(teeth: Int) {
   time_queries(shape, i => at(2 * i, 0))
 }
 
-fn nested_diamonds(count: Int) {
+fn confirm_nested_diamonds(count: Int) {
   var rings = List<List<Point>>()
   for r in 1..=count { rings.push([at(r, 0), at(0, r), at(-r, 0), at(0, -r)]) }
   shape = timed("nested diamonds", rings)
@@ -93,7 +83,7 @@ fn nested_diamonds(count: Int) {
   }
 }
 
-fn sieve(side: Int) {
+fn confirm_sieve(side: Int) {
   holes = List.filled_by(side * side, i => square(4 * (i % side) + 2, 4 * (i / side) + 2, 2))
   shape = timed("sieve", holes + [square(0, 0, 4 * side + 2)])
   confirm(shape.polygons[0].holes.size == side * side, "count of holes")
@@ -107,10 +97,8 @@ fn sieve(side: Int) {
   time_queries(shape, i => at(4 * (i * 97 % side) + 2, 3))
 }
 
-// Triangles that all touch at one point.
-fn fan(count: Int) {
-  var rings = List<List<Point>>()
-  for i in 0..count { rings.push([at(0, 0), at(1000, 2 * i), at(1000, 2 * i + 1)]) }
+fn confirm_fan(count: Int) {
+  rings = fan(count, 1000)
   shape = timed("fan", rings)
   confirm(shape.twice_area() == 1000 * count, "area of the fan")
   for index, polygon in shape.polygons {
@@ -119,7 +107,7 @@ fn fan(count: Int) {
 }
 
 // Two sets of thin triangles. Each crosses all those of the other set, in four places.
-fn lattice(side: Int) {
+fn confirm_lattice(side: Int) {
   far = 2_000_000_011
   var rings = List<List<Point>>()
   for i in 0..side {
@@ -127,15 +115,15 @@ fn lattice(side: Int) {
     rings.push([at(9 * i, -far), at(9 * i + 2, far), at(9 * i + 7, far - 3)])
   }
 
-  invalid = refusal("lattice", rings)
+  invalid = timed_refusal("lattice", rings)
   confirm(invalid.faults.size == 4 * side * side and not invalid.has_more, "count of crossings")
   confirm_crossings(rings, invalid)
 }
 
-fn scribble(corners: Int) {
+fn confirm_scribble(corners: Int) {
   var rng = random.new(1)
   ring = List.filled_by(corners, _ => at(rng.below(1 << 31), rng.below(1 << 31)))
-  invalid = refusal("scribble", [ring], max_faults: 1000)
+  invalid = timed_refusal("scribble", [ring], max_faults: 1000)
   confirm(invalid.faults.size == 1000 and invalid.has_more, "count of faults")
   confirm_crossings([ring], invalid)
 }
@@ -168,7 +156,7 @@ fn bends(corners: [Point]) -> List<Point> {
 }
 
 // 500 by 500 adjoining parcels, with one missing.
-fn district() {
+fn confirm_district() {
   var rings = List.filled_by(500 * 500, i => square(20 * (i / 500), 20 * (i % 500), 20))
   _ = rings.remove(501)
   repaired = timed_repair("district", rings)
@@ -182,10 +170,9 @@ fn district() {
   confirm(removed_length(rings, repaired) == 9_979_920, "length of the walls")
 }
 
-// Nested rectangles on one baseline. The count has to be even.
-fn arches(count: Int) {
-  var rings = List<List<Point>>()
-  for r in 1..=count { rings.push([at(-r, 0), at(r, 0), at(r, r), at(-r, r)]) }
+// The count has to be even.
+fn confirm_arches(count: Int) {
+  rings = arches(count)
   repaired = timed_repair("arches", rings)
   confirm(repaired.shape.polygons.size == count / 2, "count of arches")
   confirm(repaired.shape.twice_area() == 2 * count * (count + 1), "area of the arches")
@@ -193,7 +180,7 @@ fn arches(count: Int) {
 }
 
 // One ring that goes out along a cut to each of its holes in turn, and comes back the same way.
-fn keyholes(count: Int) {
+fn confirm_keyholes(count: Int) {
   var ring = square(0, 0, 4 * count + 4) + [at(0, 0)]
   for x in 2..4 * count by 4 {
     ring.extend([at(x, 2), at(x, 4), at(x + 2, 4), at(x + 2, 3), at(x, 2)])
@@ -216,13 +203,13 @@ fn timed_scale(name: Str, shape: Shape, numerator: Int, denominator: Int) -> Sca
   scaled
 }
 
-fn scale_refusal(name: Str, shape: Shape, numerator: Int, denominator: Int) -> Unscalable {
+fn timed_scale_refusal(name: Str, shape: Shape, numerator: Int, denominator: Int) -> Unscalable {
   _ = timed_scale(name, shape, numerator, denominator) catch reason { return reason }
   panic("the shape was {name}")
 }
 
 // 500 by 500 square tiles, with narrow gaps between them.
-fn tiles() {
+fn confirm_tiles() {
   rings = List.filled_by(500 * 500, i => square(20 * (i / 500) + 1, 20 * (i % 500) + 1, 18))
   shape = timed("tiles", rings)
   enlarged = timed_scale("enlarged", shape, 200_000, 1).shape
@@ -243,13 +230,13 @@ fn tiles() {
     )
   }
 
-  confirm(scale_refusal("run together", shape, 1, 10) is :collision(_), "reason")
-  too_far = scale_refusal("enlarged too far", shape, 300_000, 1)
+  confirm(timed_scale_refusal("run together", shape, 1, 10) is :collision(_), "reason")
+  too_far = timed_scale_refusal("enlarged too far", shape, 300_000, 1)
   confirm(too_far is :out_of_range(_) and too_far.at().to_point() == at(1, 7159), "least corner")
 }
 
 // A box with a thin zigzag finger on each side. The ring starts at the far end of one.
-fn fingers(corners: Int) {
+fn confirm_fingers(corners: Int) {
   length = corners / 4
   spine = List.filled_by(length, i => (100 + 10 * i, 50 + 10 * (i % 2)))
   finger = spine.map(((x, y)) => at(x, y)) + spine.reversed().map(((x, y)) => at(x, y + 3))
@@ -275,15 +262,15 @@ fn main() {
     else => 200_000
   }
 
-  comb(corners / 2)
-  nested_diamonds(corners / 4)
-  sieve((corners / 4).isqrt())
-  fan(corners / 3)
-  lattice((corners / 4).isqrt())  // This one has that many crossings instead.
-  scribble(corners)
-  district()
-  arches(corners / 8 * 2)
-  keyholes(corners / 5)
-  tiles()
-  fingers(5 * corners)
+  confirm_comb(corners / 2)
+  confirm_nested_diamonds(corners / 4)
+  confirm_sieve((corners / 4).isqrt())
+  confirm_fan(corners / 3)
+  confirm_lattice((corners / 4).isqrt())  // This one has that many crossings instead.
+  confirm_scribble(corners)
+  confirm_district()
+  confirm_arches(corners / 8 * 2)
+  confirm_keyholes(corners / 5)
+  confirm_tiles()
+  confirm_fingers(5 * corners)
 }

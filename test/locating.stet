@@ -4,15 +4,7 @@
 import math { tau }
 import polygons { Location, Point, Shape }
 import random { Rng }
-
-type Scene = List<List<Point>>
-
-fn at(x: Int, y: Int) -> Point { Point(i32(x), i32(y)) }
-
-fn box(left: Int, bottom: Int, width: Int, height: Int) -> List<Point> {
-  (right, top) = (left + width, bottom + height)
-  [at(left, bottom), at(right, bottom), at(right, top), at(left, top)]
-}
+import ./support/figures { Scene, at, rectangle, square }
 
 // Goes around a square at the origin, with a corner at each step.
 fn dotted_square(side: Int, step: Int) -> List<Point> {
@@ -51,24 +43,32 @@ fn confirm_counts(name: Str, scene: Scene, spacing: Int, expected: [Int; 3]) {
 }
 
 // Each has about 100,000 corners, and lies mostly within the field.
-type Layout = scattered | column | strips | towns | lakes | coast | comb | coil
+type Terrain = scattered | column | strips | towns | lakes | coast | comb | coil
 
 const field = 1_000_000
 
-fn drawn(layout: Layout) -> Scene {
+fn scene_of(terrain: Terrain) -> Scene {
   var rng = random.new(1)
-  match layout {
+  match terrain {
     :scattered => scattered(edit rng, 160, 0, field)
-    :column => List.filled_by(25_000, i => box(rng.below(1000), 40 * i, 1000, 30))
-    :strips => List.filled_by(25_000, i => box(rng.below(field / 2), 40 * i, field / 2, 30))
+    :column => stacked_bars(edit rng, 1000)
+    :strips => stacked_bars(edit rng, field / 2)
     // One is very far from the others.
     :towns =>
       [-2_000_000_000, 0, field / 2].flat_map(low => scattered(edit rng, 90, low, field / 9))
     :lakes => scattered(edit rng, 120, field / 5, field / 2) + [coast(edit rng, 40_000)]
     :coast => [coast(edit rng, 100_000)]
-    :comb => [comb(25_000)]
+    :comb => [upright_comb(25_000)]
     :coil => [coil(20, 2500)]
   }
+}
+
+// Level bars, one above another, that are each shifted by up to their length.
+fn stacked_bars(edit rng: Rng, length: Int) -> Scene {
+  List.filled_by(25_000, i => {
+    left = rng.below(length)
+    rectangle(left, 40 * i, left + length, 40 * i + 30)
+  })
 }
 
 // Boxes of all sizes, each somewhere in its own cell of a square grid.
@@ -77,7 +77,8 @@ fn scattered(edit rng: Rng, side: Int, low: Int, extent: Int) -> Scene {
   List.filled_by(side * side, i => {
     (width, height) = (1 + rng.below(cell - 2), 1 + rng.below(cell - 2))
     left = low + cell * (i / side) + rng.below(cell - width)
-    box(left, low + cell * (i % side) + rng.below(cell - height), width, height)
+    bottom = low + cell * (i % side) + rng.below(cell - height)
+    rectangle(left, bottom, left + width, bottom + height)
   })
 }
 
@@ -90,7 +91,7 @@ fn coast(edit rng: Rng, corners: Int) -> List<Point> {
   List.filled_by(corners, i => from_middle(F64(i) / F64(corners), field / 2 - rng.below(500)))
 }
 
-fn comb(teeth: Int) -> List<Point> {
+fn upright_comb(teeth: Int) -> List<Point> {
   var ring: List<Point> = [at(field, -9), at(0, -9)]
   for x in 0..field by field / teeth {
     ring.extend([at(x, 0), at(x, field), at(x + 9, field), at(x + 9, 0)])
@@ -120,12 +121,12 @@ fn made(maker: Maker, scene: Scene) -> Shape {
 }
 
 // Asks the shape, and then its first polygon and that one's shell, for 90,000 points each.
-fn confirm_quick(layout: Layout, maker: Maker) {
-  scene = drawn(layout)
+fn confirm_quick(terrain: Terrain, maker: Maker) {
+  scene = scene_of(terrain)
   start = Clock.monotonic()
   shape = made(maker, scene)
   making = Clock.monotonic() - start
-  name = "{maker.name} {layout.name}"
+  name = "{maker.name} {terrain.name}"
   step = field / 300
   polygon = shape.polygons[0]
   _ = survey(name, making, 300, (a, b) => shape.locate(at(a * step, b * step)))
@@ -134,13 +135,13 @@ fn confirm_quick(layout: Layout, maker: Maker) {
 }
 
 fn main() {
-  for layout in Layout.all {
-    for maker in Maker.all { confirm_quick(layout, maker) }
+  for terrain in Terrain.all {
+    for maker in Maker.all { confirm_quick(terrain, maker) }
   }
 
-  boxes = List.filled_by(500 * 500, i => box(20 * (i / 500), 20 * (i % 500), 10, 10))
+  boxes = List.filled_by(500 * 500, i => square(20 * (i / 500), 20 * (i % 500), 10))
   confirm_counts("many polygons", boxes, 9, [202_500, 100_000, 697_500])
-  plate = box(-10, -10, 10_010, 10_010)
+  plate = square(-10, -10, 10_010)
   confirm_counts("many holes", boxes + [plate], 9, [697_500, 100_000, 202_500])
   confirm_counts("one long ring", [dotted_square(1_000_000, 4)], 1250, [638_401, 3200, 358_399])
 }

@@ -4,8 +4,7 @@
 // Times are only compared with each other, so the speed of the machine doesn't matter.
 import polygons { Point, Scaled }
 import random { Rng }
-
-type Scene = List<List<Point>>
+import ./support/figures { Scene, arches, at, fan }
 
 type Call = assemble | repair
 
@@ -54,13 +53,13 @@ fn confirm_ratio(name: Str, max_ratio: F64, work: fn() -> Int, easier: fn() -> I
 }
 
 // Returns a coordinate from the whole range that a signed number of that many bits has.
-fn coordinate(edit rng: Rng, bits: Int) -> i32 { i32(rng.below(1 << bits) - (1 << (bits - 1))) }
+fn any_coordinate(edit rng: Rng, bits: Int) -> i32 { i32(rng.below(1 << bits) - (1 << (bits - 1))) }
 
 // A scribble is nearly all crossings. A zigzag is sound. In a crossed zigzag, each crossing has to
 // be placed among many edges that have nothing to do with it.
 type Drawing = scribble | zigzag | crossed_zigzag
 
-fn drawn(drawing: Drawing, bits: Int) -> Scene {
+fn drawn_in_bits(drawing: Drawing, bits: Int) -> Scene {
   var rng = random.new(bits)
   match drawing {
     :scribble => [scribble(edit rng, bits, 300)]
@@ -70,14 +69,17 @@ fn drawn(drawing: Drawing, bits: Int) -> Scene {
 }
 
 fn scribble(edit rng: Rng, bits: Int, corners: Size) -> List<Point> {
-  List.filled_by(corners, _ => Point(coordinate(edit rng, bits), coordinate(edit rng, bits)))
+  List.filled_by(
+    corners,
+    _ => Point(any_coordinate(edit rng, bits), any_coordinate(edit rng, bits)),
+  )
 }
 
 // Goes from side to side on its way up, and comes back down the left.
 fn zigzag(edit rng: Rng, bits: Int) -> List<Point> {
-  heights = Set.of(List.filled_by(8000, _ => coordinate(edit rng, bits))).keys().sorted()
+  heights = Set.of(List.filled_by(8000, _ => any_coordinate(edit rng, bits))).keys().sorted()
   left = i32(-(1 << (bits - 1)))
-  var ring = heights.map(y => Point(max(left + 1, coordinate(edit rng, bits)), y))
+  var ring = heights.map(y => Point(max(left + 1, any_coordinate(edit rng, bits)), y))
   ring.extend([Point(left, heights[heights.size - 1]), Point(left, heights[0])])
   ring
 }
@@ -86,7 +88,7 @@ fn confirm_any_coordinates_are_quick() {
   for drawing in Drawing.all {
     for bits in 20..=32 by 4 {
       name = "a {drawing.name} with {bits} bits, against 16"
-      confirm_pace(:assemble, name, drawn(drawing, bits), drawn(drawing, 16), 5.0)
+      confirm_pace(:assemble, name, drawn_in_bits(drawing, bits), drawn_in_bits(drawing, 16), 5.0)
     }
   }
 }
@@ -97,18 +99,13 @@ type Crowd = arches | flat_ring | littered_flat_ring | fan
 fn crowded(crowd: Crowd, count: Size) -> Scene {
   var rng = random.new(count)
   match crowd {
-    :arches => List.filled_by(count, i => arch(i + 1))
+    :arches => arches(count)
     :flat_ring => [flat_ring(edit rng, count)]
     :littered_flat_ring =>
       [flat_ring(edit rng, count)] + List.filled_by(count, i => litter(edit rng, 4 * i))
-    :fan => List.filled_by(count, i => [at(0, 0), at(9, 2 * i), at(9, 2 * i + 1)])
+    :fan => fan(count, 9)
   }
 }
-
-fn at(x: Int, y: Int) -> Point { Point(i32(x), i32(y)) }
-
-// A rectangle that stands on the x axis, around all the smaller ones.
-fn arch(size: Int) -> List<Point> { [at(-size, 0), at(size, 0), at(size, size), at(-size, size)] }
 
 // Goes back and forth on the x axis.
 fn flat_ring(edit rng: Rng, corners: Size) -> List<Point> {
@@ -161,6 +158,6 @@ fn confirm_scaling_keeps_up(name: Str, scene: Scene, denominator: Int, is_refuse
 fn main() {
   confirm_any_coordinates_are_quick()
   for call in Call.all { confirm_crowds_are_quick(call) }
-  confirm_scaling_keeps_up("a zigzag", drawn(:zigzag, 32), 3, is_refused: false)
+  confirm_scaling_keeps_up("a zigzag", drawn_in_bits(:zigzag, 32), 3, is_refused: false)
   confirm_scaling_keeps_up("a bundle", bundle(2000), 100_000, is_refused: true)
 }

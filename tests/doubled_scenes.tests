@@ -2,7 +2,7 @@
 import polygons { Fault, Point }
 import random { Rng }
 import ./cover_model { Survey }
-import ./drawing { faults_of }
+import ./refusals { faults_of }
 import ./scenes { Grid, Scale }
 
 type Cell = (Int, Int)

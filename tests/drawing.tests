@@ -15,6 +15,8 @@ pub fn box(left: Int, bottom: Int, right: Int, top: Int) -> Text {
   "{left},{bottom} {right},{bottom} {right},{top} {left},{top}"
 }
 
+pub fn shape_of(text: Str) -> Shape { polygons.assemble(drawn(text)) }
+
 fn ring_text(ring: Ring) -> Text {
   "{ring.source}: {ring.corners.map(corner => "{corner.x},{corner.y}").join(" ")}"
 }
@@ -22,10 +24,4 @@ fn ring_text(ring: Ring) -> Text {
 // Lists each polygon's shell and then its holes, each after its source.
 pub fn layout_of(shape: Shape) -> List<Text> {
   shape.polygons.map(polygon => ([polygon.shell] + polygon.holes).map(ring_text).join(" | "))
-}
-
-// Returns no faults if the rings are accepted.
-pub fn faults_of(rings: [List<Point>]) -> List<polygons.Fault> {
-  _ = polygons.assemble(rings) catch invalid { return invalid.faults }
-  []
 }

@@ -1,5 +1,6 @@
 import polygons { Invalid }
-import ./drawing { drawn, faults_of }
+import ./drawing { drawn }
+import ./refusals { faults_of }
 
 fn faults_in(text: Str) -> List<Text> { faults_of(drawn(text)).map(fault => fault.text()) }
 

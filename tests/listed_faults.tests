@@ -1,8 +1,8 @@
 // On random faulty scenes, the faults that NOTES.md asks for are listed, and in its order.
 import big { Integer }
-import polygons { DuplicateRing, ExactPoint, Fault, Invalid, Point, ShortRing }
-import ./drawing { faults_of }
+import polygons { DuplicateRing, ExactPoint, Fault, Point, ShortRing }
 import ./model { PointFault }
+import ./refusals { assembly_refusal, faults_of }
 import ./scenes { faulty_scenes, tangled_scene }
 
 fn whole_ring_fault(scene: [List<Point>], ring: Size) -> Fault? {
@@ -76,18 +76,13 @@ test "tangled scenes often have each kind of fault, among others" {
   expect lists.count(list => list.any(fault => point_fault(fault) == kind)) >= 20
 }
 
-fn refusal(scene: [List<Point>], max_faults: Int?) -> Invalid? {
-  _ = polygons.assemble(scene, max_faults) catch invalid { return invalid }
-  none
-}
-
 test "max_faults keeps the first faults, and has_more says whether there are others" (seed: Int) {
   for scene in faulty_scenes(seed) {
     faults = faults_of(scene)
-    expect refusal(scene, none)?.has_more != true
+    expect assembly_refusal(scene, none)?.has_more != true
     for limit in 1..=faults.size + 1 {
-      expect (refusal(scene, limit) is none) == faults.is_empty()
-      if refusal(scene, limit) is some(invalid) {
+      expect (assembly_refusal(scene, limit) is none) == faults.is_empty()
+      if assembly_refusal(scene, limit) is some(invalid) {
         expect invalid.faults == faults.first_items(limit)
         expect invalid.has_more == (limit < faults.size)
       }

@@ -1,8 +1,8 @@
 // On random faulty scenes, every fault is real, and no crossing or overlap goes unreported.
 import big { Integer }
 import polygons { Edge, ExactPoint, Fault, Point }
-import ./drawing { faults_of }
 import ./model
+import ./refusals { faults_of }
 import ./scenes { faulty_scenes }
 
 fn edges_in(scene: [List<Point>]) -> List<Edge> {

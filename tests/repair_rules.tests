@@ -4,20 +4,16 @@ import random { Rng }
 import ./cover_model { Piece, Survey, covers, cut, is_on_ring, pieces_of, segments_of }
 import ./doubled_scenes { crossings_of, grow_scene }
 import ./model
+import ./refusals { repair_refusal }
 import ./rules { expect_rings_in_order, probes, rings_of }
 import ./scenes { Grid, fan_scene, faulty_scenes, redrawn }
-
-fn refusal(scene: [List<Point>], max_faults: Int? = none) -> Invalid? {
-  _ = polygons.repair(scene, max_faults) catch invalid { return invalid }
-  none
-}
 
 fn expect_right_refusal(scene: [List<Point>]) {
   crossings = crossings_of(scene)
   if not crossings.is_empty() {
-    expect refusal(scene) == Invalid { faults: crossings, has_more: false }
+    expect repair_refusal(scene) == Invalid { faults: crossings, has_more: false }
     for limit in [1, 2, crossings.size] {
-      expect refusal(scene, limit)
+      expect repair_refusal(scene, limit)
         == Invalid { faults: crossings.first_items(limit), has_more: limit < crossings.size }
     }
 
@@ -25,8 +21,8 @@ fn expect_right_refusal(scene: [List<Point>]) {
   }
 
   survey = Survey.of(scene)
-  expect (refusal(scene) is not none) == survey.has_tangle()
-  invalid = refusal(scene) else return
+  expect (repair_refusal(scene) is not none) == survey.has_tangle()
+  invalid = repair_refusal(scene) else return
   [:tangle(tangle)] = invalid.faults else panic("one tangle is listed")
   expect is_on_ring(tangle.at, scene[tangle.first]) and not invalid.has_more
   if tangle.second is some(second) {
@@ -43,7 +39,7 @@ test "repair refuses assembling's crossings, or else a real tangle, and nothing 
   for scene in grow_scene(edit rng).refused + faulty_scenes(seed) {
     other = redrawn(edit rng, scene)
     expect_right_refusal(other)
-    expect (refusal(other) is none) == (refusal(scene) is none)
+    expect (repair_refusal(other) is none) == (repair_refusal(scene) is none)
   }
 }
 
@@ -207,8 +203,9 @@ test "sound rings come back as assembling gives them, unless a polygon is cut ap
 test "doubled scenes often have each thing that repair deals with" {
   var rng = random.new(1)
   growths = List.filled_by(200, _ => grow_scene(edit rng))
-  faults =
-    growths.flat_map(growth => growth.refused.filter_map(scene => refusal(scene)?.faults.first()))
+  faults = growths.flat_map(
+    growth => growth.refused.filter_map(scene => repair_refusal(scene)?.faults.first())
+  )
   expect faults.count(fault => fault is :tangle(tangle) and tangle.second is none) >= 50
   expect faults.count(fault => fault is :tangle(tangle) and tangle.second is not none) >= 50
 

@@ -1,6 +1,7 @@
 // Repairs of outlines whose answers are known.
 import polygons { HoleId, Invalid, Point, Repaired }
 import ./drawing { box, drawn, layout_of }
+import ./refusals { repair_refusal }
 
 fn repaired(text: Str) -> Repaired { polygons.repair(drawn(text)) }
 
@@ -8,9 +9,8 @@ fn Repaired.layout(self) -> List<Text> { layout_of(@shape) }
 
 fn Repaired.lines(self) -> List<Text> { @report.map(discard => discard.text()) }
 
-fn refusal(text: Str, max_faults: Int? = none) -> Invalid {
-  _ = polygons.repair(drawn(text), max_faults) catch invalid { return invalid }
-  panic("the rings were accepted")
+fn refused(text: Str, max_faults: Int? = none) -> Invalid {
+  repair_refusal(drawn(text), max_faults) else panic("the rings were accepted")
 }
 
 fn Invalid.lines(self) -> List<Text> { @faults.map(fault => fault.text()) }
@@ -34,7 +34,7 @@ test "a keyhole becomes a hole, unless it winds the same way as its shell" {
   expect result.lines()
     == ["the stretch from (0, 5) to (3, 5) was removed from ring 0 edge 4 (0, 5)-(3, 5)"]
 
-  expect refusal("0,0 10,0 10,10 0,10 0,5 3,5 3,3 7,3 7,7 3,7 3,5 0,5").lines()
+  expect refused("0,0 10,0 10,10 0,10 0,5 3,5 3,3 7,3 7,7 3,7 3,5 0,5").lines()
     == ["ring 0 is tangled with itself at (3, 3)"]
 }
 
@@ -73,7 +73,7 @@ test "a hole that cuts its polygon in two leaves two polygons" {
 }
 
 test "boxes that overlap along their sides are tangled" {
-  invalid = refusal("{box(0, 0, 4, 4)} | {box(2, 0, 6, 4)}", each(none, 1))
+  invalid = refused("{box(0, 0, 4, 4)} | {box(2, 0, 6, 4)}", each(none, 1))
   expect invalid.lines() == ["ring 0 is tangled with ring 1 at (4, 0)"] and not invalid.has_more
   expect invalid.faults[0].at()?.to_point() == Point(4, 0)
 }
@@ -85,9 +85,9 @@ test "crossings are refused without the overlaps, which don't count toward the l
     "ring 1 edge 1 (8, 0)-(8, 4) crosses ring 2 edge 2 (9, 3)-(7, 3) at (8, 3)",
   ]
 
-  whole = refusal(rings, each(none, 2))
+  whole = refused(rings, each(none, 2))
   expect whole.lines() == crossings and not whole.has_more
-  expect refusal(rings, 1).lines() == crossings[..1] and refusal(rings, 1).has_more
+  expect refused(rings, 1).lines() == crossings[..1] and refused(rings, 1).has_more
 }
 
 test "a ring that fills a hole's ring is its copy, but one that fills a keyhole merges" {
@@ -130,7 +130,7 @@ test "a scrap that passes through an outline is only refused if assembling lists
   expect repaired("{box(0, 0, 4, 4)} | {each("2,2 6,2", "2,2 4,2 6,2 4,2")}").lines()
     == ["ring 1 covers nothing"]
 
-  expect refusal("{box(0, 0, 4, 4)} | 2,2 6,2 7,2").faults.all(fault => fault is :crossing(_))
+  expect refused("{box(0, 0, 4, 4)} | 2,2 6,2 7,2").faults.all(fault => fault is :crossing(_))
 }
 
 test "only an empty ring's entry has no place" {
@@ -153,7 +153,7 @@ test "a spike through an edge needs a corner there both going out and coming bac
     "the stretch from (20, 5) to (25, 5) was removed from ring 0 edge 3 (20, 5)-(25, 5)",
   ]
 
-  expect refusal("0,0 10,0 10,5 20,5 25,5 10,5 10,10 0,10 | {neighbor}").lines()
+  expect refused("0,0 10,0 10,5 20,5 25,5 10,5 10,10 0,10 | {neighbor}").lines()
     == ["ring 0 edge 4 (25, 5)-(10, 5) crosses ring 1 edge 3 (20, 10)-(20, 0) at (20, 5)"]
 }
 

@@ -1,8 +1,8 @@
 // The rules in NOTES.md, tried on random scenes.
 import polygons { ExactPoint, Point, Ring, Shape }
 import random
-import ./drawing { faults_of }
 import ./model
+import ./refusals { faults_of }
 import ./scenes { Grid, fan_scene, fits, redrawn }
 
 test "rings are refused exactly when the model finds them unsound" (seed: Int) {

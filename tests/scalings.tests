@@ -2,15 +2,15 @@
 import polygons { Collision, HoleId, Point, RingCorner, Scaled, Shape, Unscalable }
 import sim
 import tasks
-import ./drawing { box, drawn, layout_of }
+import ./drawing { box, drawn, layout_of, shape_of }
+import ./refusals { scaling_refusal }
 
 fn scaled(text: Str, numerator: Int, denominator: Int) -> Shape {
-  polygons.scale(polygons.assemble(drawn(text)), numerator, denominator).shape
+  polygons.scale(shape_of(text), numerator, denominator).shape
 }
 
-fn refusal(text: Str, numerator: Int, denominator: Int) -> Unscalable {
-  _ = scaled(text, numerator, denominator) catch Unscalable(reason) { return reason }
-  panic("the shape was scaled")
+fn why_unscalable(text: Str, numerator: Int, denominator: Int) -> Unscalable {
+  scaling_refusal(shape_of(text), numerator, denominator) else panic("the shape was scaled")
 }
 
 test "millimeters become centimeters" {
@@ -68,7 +68,7 @@ test "scaling reaches the ends of the range, and no further" {
   expect layout_of(scaled(box(-1_073_741_824, 0, 1_073_741_823, 1), 2, 1))
     == ["0: {box(-2_147_483_648, 0, 2_147_483_646, 2)}"]
 
-  reason = refusal(box(0, 0, 1_073_741_824, 1), 2, 1)
+  reason = why_unscalable(box(0, 0, 1_073_741_824, 1), 2, 1)
   expect reason == :out_of_range(RingCorner { source: 0, corner: Point(1_073_741_824, 0) })
   expect reason.text() == "the corner (1073741824, 0) of ring 0 would be out of range"
   expect reason.at().to_point() == Point(1_073_741_824, 0)
@@ -80,13 +80,13 @@ test "just under a half rounds down" {
 }
 
 test "a gap that closes is a collision" {
-  reason = refusal("{box(0, 0, 50, 50)} | {box(53, 20, 90, 40)}", 1, 10)
+  reason = why_unscalable("{box(0, 0, 50, 50)} | {box(53, 20, 90, 40)}", 1, 10)
   expect reason.text() == "rounding would make ring 1 run into ring 0 near (53, 20)"
   expect reason.at().to_point() == Point(53, 20)
 }
 
 test "a hole that jumps out of its shell is misplaced" {
-  reason = refusal("0,6 1000,106 0,106 | 10,14 20,14 120,24", 1, 10)
+  reason = why_unscalable("0,6 1000,106 0,106 | 10,14 20,14 120,24", 1, 10)
   expect reason.text() == "rounding would change which ring surrounds ring 1 at (10, 14)"
   expect reason.at().to_point() == Point(10, 14)
 }
@@ -94,11 +94,13 @@ test "a hole that jumps out of its shell is misplaced" {
 test "the corner that's out of range is the least of all the rings'" {
   far: i32 = 2_000_000_000
   rings = "0,0 {far},0 0,9 | 5,20 9,20 7,{far} | 6,-20 9,-20 7,{-far}"
-  expect refusal(rings, 2, 1) == :out_of_range(RingCorner { source: 2, corner: Point(7, -far) })
+  expect why_unscalable(rings, 2, 1)
+    == :out_of_range(RingCorner { source: 2, corner: Point(7, -far) })
 }
 
 fn collision_in_tenths(text: Str) -> Text {
-  :collision(Collision { source, corner, other }) = refusal(text, 1, 10) else return "no collision"
+  :collision(Collision { source, corner, other }) =
+    why_unscalable(text, 1, 10) else return "no collision"
   if other is some(second) { "{source} and {second} at {corner}" } else { "{source} at {corner}" }
 }
 
@@ -137,14 +139,15 @@ test "a ring can't outlast the ring around it" {
 
   // A hole would become a shell, and an island a hole, a plain shell or another hole's island.
   (land, lake) = (box(-90, -90, 190, 190), box(-50, -50, 150, 150))
-  expect refusal("{splinter} | {inner_strip}", 1, 10) == misplaced
-  expect refusal("{splinter} | {inner_strip} | {land}", 1, 10) == misplaced
-  expect refusal("{splinter} | {inner_strip} | {outer_strip}", 1, 10) == misplaced
-  expect refusal("{splinter} | {inner_strip} | {outer_strip} | {lake} | {land}", 1, 10) == misplaced
+  expect why_unscalable("{splinter} | {inner_strip}", 1, 10) == misplaced
+  expect why_unscalable("{splinter} | {inner_strip} | {land}", 1, 10) == misplaced
+  expect why_unscalable("{splinter} | {inner_strip} | {outer_strip}", 1, 10) == misplaced
+  expect why_unscalable("{splinter} | {inner_strip} | {outer_strip} | {lake} | {land}", 1, 10)
+    == misplaced
 }
 
 test "a shell that jumps into another is misplaced" {
-  expect refusal("0,4 1000,104 0,104 | 80,6 90,6 190,16", 1, 10)
+  expect why_unscalable("0,4 1000,104 0,104 | 80,6 90,6 190,16", 1, 10)
     == :misplaced(RingCorner { source: 1, corner: Point(80, 6) })
 }
 
@@ -214,7 +217,7 @@ test "a finger that's trimmed doesn't run into its neighbor" {
 }
 
 fn report_of(text: Str, numerator: Int, denominator: Int) -> List<Text> {
-  report = polygons.scale(polygons.assemble(drawn(text)), numerator, denominator).report
+  report = polygons.scale(shape_of(text), numerator, denominator).report
   report.map(loss => loss.text())
 }
 
@@ -265,7 +268,8 @@ test "scaling can cut a repaired polygon in two, and a second repair splits it" 
 
 test "rings that touch can collide when they're enlarged by a fraction" {
   rings = "0,0 6,2 0,2 | 3,1 2,-4 4,-4"
-  expect refusal(rings, 3, 2).text() == "rounding would make ring 1 run into ring 0 near (3, 1)"
+  expect why_unscalable(rings, 3, 2).text()
+    == "rounding would make ring 1 run into ring 0 near (3, 1)"
 
   doubled = scaled(rings, 2, 1)
   expect doubled.polygons.size == 2 and doubled.twice_area() == 88
@@ -275,7 +279,7 @@ test "rings that touch can collide when they're enlarged by a fraction" {
 test "enlarging can trim a corner, but it has to be in range first" {
   expect layout_of(scaled("0,0 4,-10 3,1 200,100", 3, 2)) == ["0: 0,0 6,-15 4,2"]
   expect report_of("0,0 4,-10 3,1 200,100", 3, 2) == ["ring 0 was trimmed, at (200, 100)"]
-  expect refusal("0,0 4,-10 3,1 2000000000,1000000000", 3, 2)
+  expect why_unscalable("0,0 4,-10 3,1 2000000000,1000000000", 3, 2)
     == :out_of_range(RingCorner { source: 0, corner: Point(2_000_000_000, 1_000_000_000) })
 }
 

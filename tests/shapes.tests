@@ -1,10 +1,8 @@
 import polygons { HoleId, Location, Point, Shape }
-import ./drawing { box, drawn }
+import ./drawing { box, drawn, shape_of }
 
 // An island, the land around its lake, a separate field, and the lake.
 const lake = "4,4 6,4 6,6 4,6 | 0,10 10,10 10,0 0,0 0,10 | 20,0 23,0 20,3 | 2,2 8,2 8,2 8,8 2,8"
-
-fn shape_of(text: Str) -> Shape { polygons.assemble(drawn(text)) }
 
 // Lists each shell's position in the input, followed by those of its holes.
 fn layout(text: Str) -> Text {

@@ -2,10 +2,10 @@
 // The sweep then has to split its list of them into blocks, and drop the blocks that it empties.
 import polygons { Point }
 import random { Rng }
-import ./drawing { faults_of }
 import ./listed_faults { expect_each_corners_fault, expect_faults_in_order }
 import ./model
 import ./real_faults { expect_crossings_and_overlaps, expect_real_faults }
+import ./refusals { faults_of }
 import ./rules { expect_right_nesting, expect_rings_in_order }
 import ./scenes { Grid, Scale, fits, redrawn }
 
