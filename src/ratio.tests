@@ -1,8 +1,8 @@
-fn scaled(coordinate: i32, numerator: Factor, denominator: Factor) -> i32? {
+fn scaled_coordinate(coordinate: i32, numerator: Factor, denominator: Factor) -> i32? {
   Ratio { numerator, denominator }.apply(Point(coordinate, 0))?.x
 }
 
-test scaled {
+test scaled_coordinate {
   14, 1, 10                                    => 1
   16, 1, 10                                    => 2
   15, 1, 10                                    => 2
@@ -17,9 +17,9 @@ test scaled {
 
 test "the range applies after rounding" {
   // These are 2,147,483,647.2, 2,147,483,647.5 and -2,147,483,648.5.
-  expect scaled(1_789_569_706, 6, 5) == 2_147_483_647
-  expect scaled(1_431_655_765, 3, 2) is none
-  expect scaled(-6_700_417, 641, 2) == -2_147_483_648
+  expect scaled_coordinate(1_789_569_706, 6, 5) == 2_147_483_647
+  expect scaled_coordinate(1_431_655_765, 3, 2) is none
+  expect scaled_coordinate(-6_700_417, 641, 2) == -2_147_483_648
 }
 
 test "either coordinate can leave the range" {

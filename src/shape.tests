@@ -1,9 +1,7 @@
-fn square(low: i32, high: i32) -> List<Point> {
-  [Point(low, low), Point(high, low), Point(high, high), Point(low, high)]
-}
+import /tests/drawing { box, drawn }
 
 test "each ring has an id, and leads to the one around it" {
-  rings = [square(4, 6), square(2, 8), square(0, 10)]
+  rings = drawn("{box(4, 4, 6, 6)} | {box(2, 2, 8, 8)} | {box(0, 0, 10, 10)}")
   var shape = Shape()
   land = shape.add_shell(2, rings, none)
   lake = shape.add_hole(1, rings, land)

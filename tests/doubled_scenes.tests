@@ -3,7 +3,7 @@ import polygons { Fault, Point }
 import random { Rng }
 import ./cover_model { Survey }
 import ./refusals { faults_of }
-import ./scenes { Grid, Scale }
+import ./scenes { Grid, Spacing }
 
 type Cell = (Int, Int)
 
@@ -66,8 +66,8 @@ pub data Growth { grid: Grid, accepted: List<List<Point>>, refused: List<List<Li
 
 // Adds rings to a scene one at a time, and sets aside each scene that the model would refuse.
 pub fn grow_scene(edit rng: Rng) -> Growth {
-  scales: List<Scale> = [:tiny, :tiny, :stretched, :stretched, :nudged]
-  grid = Grid { size: [3, 4, 5, 6, 9][rng.below(5)], scale: scales[rng.below(5)] }
+  spacings: List<Spacing> = [:tiny, :tiny, :stretched, :stretched, :nudged]
+  grid = Grid { size: [3, 4, 5, 6, 9][rng.below(5)], spacing: spacings[rng.below(5)] }
   var growth = Growth { grid, accepted: [], refused: [] }, drawings = List<List<Cell>>()
   for _ in 0..rng.below(40) {
     is_variant = not drawings.is_empty() and rng.chance(0.2)

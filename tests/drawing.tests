@@ -1,4 +1,4 @@
-// Short ways to write rings in tests.
+// Short ways to write rings in tests, and to read them back from a shape.
 import polygons { Point, Ring, Shape }
 
 // Reads rings such as "0,0 4,0 0,4 | 1,1 2,1 1,2".
@@ -16,6 +16,11 @@ pub fn box(left: Int, bottom: Int, right: Int, top: Int) -> Text {
 }
 
 pub fn shape_of(text: Str) -> Shape { polygons.assemble(drawn(text)) }
+
+// Lists each polygon's shell, and then its holes.
+pub fn rings_of(shape: Shape) -> List<Ring> {
+  shape.polygons.flat_map(polygon => [polygon.shell] + polygon.holes)
+}
 
 fn ring_text(ring: Ring) -> Text {
   "{ring.source}: {ring.corners.map(corner => "{corner.x},{corner.y}").join(" ")}"

@@ -3,10 +3,11 @@ import polygons { CopiedRing, Discard, EmptyCover, Invalid, Point, Polygon, Repa
 import random { Rng }
 import ./cover_model { Piece, Survey, covers, cut, is_on_ring, pieces_of, segments_of }
 import ./doubled_scenes { crossings_of, grow_scene }
+import ./drawing { rings_of }
 import ./model
 import ./refusals { repair_refusal }
-import ./rules { expect_rings_in_order, probes, rings_of }
 import ./scenes { Grid, fan_scene, faulty_scenes, redrawn }
+import ./shape_checks { expect_right_nesting, expect_rings_in_order }
 
 fn expect_right_refusal(scene: [List<Point>]) {
   crossings = crossings_of(scene)
@@ -43,7 +44,7 @@ test "repair refuses assembling's crossings, or else a real tangle, and nothing 
   }
 }
 
-fn expect_right_report(scene: [List<Point>], survey: Survey, report: [Discard]) {
+fn expect_right_discards(scene: [List<Point>], survey: Survey, report: [Discard]) {
   var dropped = List<Discard>()
   for ring, points in scene {
     original = survey.original_of(ring)
@@ -131,12 +132,12 @@ test "the repaired rings, their inside and the report are the model's" (seed: In
   survey = Survey.of(scene)
   Repaired { shape, report } = polygons.repair(scene)
   expect_right_rings(scene, survey, shape)
-  expect_right_inside(scene, survey, shape, probes(edit rng, growth.grid, scene))
-  expect_right_report(scene, survey, report)
+  expect_right_inside(scene, survey, shape, growth.grid.probes(edit rng, scene))
+  expect_right_discards(scene, survey, report)
 }
 
 // All that a shape says, but for its sources.
-fn layout(shape: Shape) -> Text {
+fn without_sources(shape: Shape) -> Text {
   nesting = shape.polygons.map(
     polygon => (
       polygon.holes.size,
@@ -151,18 +152,18 @@ test "repaired rings are sound, and need no more repair" (seed: Int) {
   var rng = random.new(seed)
   shape = polygons.repair(grow_scene(edit rng).accepted).shape
   rings = rings_of(shape).map(ring => ring.corners)
-  expect layout(polygons.assemble(rings)) == layout(shape)
-  rules.expect_right_nesting(rings, polygons.assemble(rings))
+  expect without_sources(polygons.assemble(rings)) == without_sources(shape)
+  expect_right_nesting(rings, polygons.assemble(rings))
 
   again = polygons.repair(rings)
-  expect layout(again.shape) == layout(shape) and again.report == []
+  expect without_sources(again.shape) == without_sources(shape) and again.report == []
 }
 
 test "the way that rings were drawn changes no corner of their repair" (seed: Int) {
   var rng = random.new(seed)
   scene = grow_scene(edit rng).accepted
-  expect layout(polygons.repair(redrawn(edit rng, scene)).shape)
-    == layout(polygons.repair(scene).shape)
+  expect without_sources(polygons.repair(redrawn(edit rng, scene)).shape)
+    == without_sources(polygons.repair(scene).shape)
 }
 
 // Each parcel has a spike that runs back and forth along their baseline, past any of the others.
@@ -192,7 +193,7 @@ test "sound rings come back as assembling gives them, unless a polygon is cut ap
     expect report == [] and shape.twice_area() == assembled.twice_area()
     expect_right_rings(scene, Survey.of(scene), shape)
     if assembled.polygons.all(is_connected) {
-      expect layout(shape) == layout(assembled)
+      expect without_sources(shape) == without_sources(assembled)
       expect rings_of(shape).map(ring => ring.source)
         == rings_of(assembled).map(ring => ring.source)
     }

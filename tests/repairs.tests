@@ -5,8 +5,6 @@ import ./refusals { repair_refusal }
 
 fn repaired(text: Str) -> Repaired { polygons.repair(drawn(text)) }
 
-fn Repaired.layout(self) -> List<Text> { layout_of(@shape) }
-
 fn Repaired.lines(self) -> List<Text> { @report.map(discard => discard.text()) }
 
 fn refused(text: Str, max_faults: Int? = none) -> Invalid {
@@ -17,7 +15,7 @@ fn Invalid.lines(self) -> List<Text> { @faults.map(fault => fault.text()) }
 
 test "a spike and a scrap are removed" {
   result = repaired("0,0 10,0 15,0 10,0 10,10 0,10 | 20,20 21,21")
-  expect result.layout() == ["0: {box(0, 0, 10, 10)}"]
+  expect layout_of(result.shape) == ["0: {box(0, 0, 10, 10)}"]
   expect result.shape.twice_area() == 200 and result.shape.locate(Point(12, 0)) == :outside
   expect result.lines() == [
     "ring 1 covers nothing",
@@ -27,7 +25,7 @@ test "a spike and a scrap are removed" {
 
 test "a keyhole becomes a hole, unless it winds the same way as its shell" {
   result = repaired("0,0 10,0 10,10 0,10 0,5 3,5 3,7 7,7 7,3 3,3 3,5 0,5")
-  expect result.layout() == ["0: {box(0, 0, 10, 10)} 0,5 | 0: 3,3 3,5 3,7 7,7 7,3"]
+  expect layout_of(result.shape) == ["0: {box(0, 0, 10, 10)} 0,5 | 0: 3,3 3,5 3,7 7,7 7,3"]
   expect result.shape.twice_area() == 168
   expect result.shape.locate(Point(1, 5)) == :inside
   expect result.shape.locate(Point(5, 5)) == :outside
@@ -40,14 +38,14 @@ test "a keyhole becomes a hole, unless it winds the same way as its shell" {
 
 test "a ring that's traced twice, and then copied, comes back once" {
   result = repaired("{box(0, 0, 4, 4)} {box(0, 0, 4, 4)} | 0,4 4,4 4,0 2,0 0,0")
-  expect result.layout() == ["0: 0,0 2,0 4,0 4,4 0,4"]
+  expect layout_of(result.shape) == ["0: 0,0 2,0 4,0 4,4 0,4"]
   expect result.shape.twice_area() == 32 and result.shape.locate(Point(2, 2)) == :inside
   expect result.lines() == ["ring 1 copies ring 0"]
 }
 
 test "a neighbor merges, and a hole along the side becomes a notch" {
   result = repaired("{box(0, 0, 4, 4)} | {box(4, 1, 6, 3)} | {box(0, 1, 1, 2)}")
-  expect result.layout() == ["0: 0,0 4,0 4,1 6,1 6,3 4,3 4,4 0,4 0,2 1,2 1,1 0,1"]
+  expect layout_of(result.shape) == ["0: 0,0 4,0 4,1 6,1 6,3 4,3 4,4 0,4 0,2 1,2 1,1 0,1"]
   expect result.shape.twice_area() == 38
   expect result.shape.locate(Point(4, 2)) == :inside
   expect result.shape.locate(Point(1, 1)) == :border
@@ -59,14 +57,14 @@ test "a neighbor merges, and a hole along the side becomes a notch" {
 
 test "a shell that touches itself gets a hole" {
   result = repaired("0,0 5,0 3,4 7,4 5,0 10,0 10,10 0,10")
-  expect result.layout() == ["0: 0,0 5,0 10,0 10,10 0,10 | 0: 3,4 7,4 5,0"]
+  expect layout_of(result.shape) == ["0: 0,0 5,0 10,0 10,10 0,10 | 0: 3,4 7,4 5,0"]
   expect result.shape.twice_area() == 184 and result.report == []
 }
 
 test "a hole that cuts its polygon in two leaves two polygons" {
   rings = "{box(0, 0, 4, 4)} | 0,2 2,1 4,2 2,3"
   result = repaired(rings)
-  expect result.layout() == ["0: 0,0 4,0 4,2 2,1 0,2", "0: 0,2 2,3 4,2 4,4 0,4"]
+  expect layout_of(result.shape) == ["0: 0,0 4,0 4,2 2,1 0,2", "0: 0,2 2,3 4,2 4,4 0,4"]
   expect result.shape.polygons.map(polygon => polygon.twice_area()) == [12, 12]
   expect result.report == []
   expect polygons.assemble(drawn(rings)).polygons.map(polygon => polygon.holes.size) == [1]
@@ -92,11 +90,11 @@ test "crossings are refused without the overlaps, which don't count toward the l
 
 test "a ring that fills a hole's ring is its copy, but one that fills a keyhole merges" {
   filled = repaired("{box(0, 0, 9, 9)} | {box(3, 3, 6, 6)} | {box(3, 3, 6, 6)}")
-  expect filled.layout() == ["0: {box(0, 0, 9, 9)} | 1: 3,3 3,6 6,6 6,3"]
+  expect layout_of(filled.shape) == ["0: {box(0, 0, 9, 9)} | 1: 3,3 3,6 6,6 6,3"]
   expect filled.lines() == ["ring 2 copies ring 1"]
 
   merged = repaired("{box(0, 0, 9, 9)} 0,0 3,3 3,6 6,6 6,3 3,3 | {box(3, 3, 6, 6)}")
-  expect merged.layout() == ["0: {box(0, 0, 9, 9)}"]
+  expect layout_of(merged.shape) == ["0: {box(0, 0, 9, 9)}"]
 }
 
 test "an island is found in a hole that no one ring drew" {
@@ -108,7 +106,7 @@ test "an island is found in a hole that no one ring drew" {
 
 test "a spike along another ring's border stays there, but isn't its source" {
   result = repaired("0,0 2,0 6,0 2,0 0,2 | {box(4, 0, 8, 4)}")
-  expect result.layout() == ["0: 0,0 2,0 0,2", "1: 4,0 6,0 8,0 8,4 4,4"]
+  expect layout_of(result.shape) == ["0: 0,0 2,0 0,2", "1: 4,0 6,0 8,0 8,4 4,4"]
   expect result.lines()
     == ["the stretch from (2, 0) to (4, 0) was removed from ring 0 edge 1 (2, 0)-(6, 0)"]
 }
@@ -117,12 +115,12 @@ test "a parcel keeps its source when a neighbor's spike reaches it" {
   result = repaired("0,0 21,0 10,0 10,10 0,10 | {box(20, 0, 30, 10)}")
   expect result.lines()
     == ["the stretch from (10, 0) to (20, 0) was removed from ring 0 edge 0 (0, 0)-(21, 0)"]
-  expect result.layout() == ["0: {box(0, 0, 10, 10)}", "1: 20,0 21,0 30,0 30,10 20,10"]
+  expect layout_of(result.shape) == ["0: {box(0, 0, 10, 10)}", "1: 20,0 21,0 30,0 30,10 20,10"]
 }
 
 test "a hole keeps its source when it lies along another ring's cut" {
   keyhole = "0,0 10,0 10,10 0,10 0,5 3,5 3,7 7,7 7,3 3,3 3,5 0,5"
-  expect repaired("{keyhole} | {box(1, 5, 2, 6)}").layout()
+  expect layout_of(repaired("{keyhole} | {box(1, 5, 2, 6)}").shape)
     == ["0: {box(0, 0, 10, 10)} 0,5 | 1: 1,5 1,6 2,6 2,5 | 0: 3,3 3,5 3,7 7,7 7,3"]
 }
 
@@ -147,7 +145,7 @@ test "no rings make an empty shape and an empty report" {
 test "a spike through an edge needs a corner there both going out and coming back" {
   neighbor = box(20, 0, 30, 10)
   result = repaired("0,0 10,0 10,5 20,5 25,5 20,5 10,5 10,10 0,10 | {neighbor}")
-  expect result.layout() == ["0: 0,0 10,0 10,5 10,10 0,10", "1: {neighbor}"]
+  expect layout_of(result.shape) == ["0: 0,0 10,0 10,5 10,10 0,10", "1: {neighbor}"]
   expect result.lines() == [
     "the stretch from (10, 5) to (20, 5) was removed from ring 0 edge 2 (10, 5)-(20, 5)",
     "the stretch from (20, 5) to (25, 5) was removed from ring 0 edge 3 (20, 5)-(25, 5)",
@@ -171,7 +169,7 @@ test "an outline and the parcels that fill it leave nothing" {
 
 test "a notch that's given first is its shell's source" {
   result = repaired("{box(4, 0, 6, 2)} | {box(0, 0, 10, 10)}")
-  expect result.layout() == ["0: 0,0 4,0 4,2 6,2 6,0 10,0 10,10 0,10"]
+  expect layout_of(result.shape) == ["0: 0,0 4,0 4,2 6,2 6,0 10,0 10,10 0,10"]
   expect result.shape.twice_area() == 192
   expect result.lines()
     == ["the stretch from (4, 0) to (6, 0) was removed from ring 0 edge 0 (4, 0)-(6, 0)"]

@@ -1,9 +1,11 @@
 // The rules in NOTES.md, tried on random scenes.
-import polygons { ExactPoint, Point, Ring, Shape }
+import polygons { ExactPoint, Point }
 import random
+import ./drawing { rings_of }
 import ./model
 import ./refusals { faults_of }
 import ./scenes { Grid, fan_scene, fits, redrawn }
+import ./shape_checks { expect_right_nesting, expect_rings_in_order }
 
 test "rings are refused exactly when the model finds them unsound" (seed: Int) {
   var rng = random.new(seed), scene = List<List<Point>>()
@@ -14,16 +16,6 @@ test "rings are refused exactly when the model finds them unsound" (seed: Int) {
     expect faults_of(redrawn(edit rng, scene + [ring])).is_empty() == is_sound
     if is_sound { scene.push(ring) }
   }
-}
-
-// Returns every corner, and some other points of the grid.
-pub fn probes(edit rng: random.Rng, grid: Grid, scene: [List<Point>]) -> List<Point> {
-  others = List.filled_by(40, _ => {
-    (x, y) = (rng.below(grid.size + 1), rng.below(grid.size + 1))
-    grid.point(edit rng, x, y)
-  })
-
-  scene.flat_map(ring => ring) + others
 }
 
 // What the model gives for some rings, each of which is added or taken away.
@@ -37,10 +29,10 @@ fn Totals.add(edit self, ring: [Point], sign: i128) {
 }
 
 fn Totals.has_centroid(self, center: ExactPoint) -> Bool {
-  scale = 3 * @twice_area / center.denominator
+  factor = 3 * @twice_area / center.denominator
   model.is_in_lowest_terms(center)
-    and center.denominator * scale == 3 * @twice_area
-    and (center.x_numerator * scale, center.y_numerator * scale) == (@x, @y)
+    and center.denominator * factor == 3 * @twice_area
+    and (center.x_numerator * factor, center.y_numerator * factor) == (@x, @y)
     and are_near(center.x(), center.rounded().x, @x, 3 * @twice_area)
     and are_near(center.y(), center.rounded().y, @y, 3 * @twice_area)
 }
@@ -68,7 +60,7 @@ test "the area, the centroid and each point's location agree with the model" (se
   expect (shape.centroid() is none) == scene.is_empty()
   if shape.centroid() is some(center) { expect totals.has_centroid(center) }
 
-  for point in probes(edit rng, grid, scene) {
+  for point in grid.probes(edit rng, scene) {
     expect shape.locate(point) == model.locate(scene, point)
   }
 }
@@ -77,7 +69,7 @@ test "each polygon's own area, centroid and locations agree with the model" (see
   var rng = random.new(seed)
   grid = Grid.random(edit rng)
   scene = grid.sound_scene(edit rng)
-  points = probes(edit rng, grid, scene)
+  points = grid.probes(edit rng, scene)
   for polygon in polygons.assemble(scene).polygons {
     rings = ([polygon.shell] + polygon.holes).map(ring => scene[ring.source])
     var totals = Totals {}
@@ -92,33 +84,6 @@ test "each polygon's own area, centroid and locations agree with the model" (see
   }
 }
 
-pub fn rings_of(shape: Shape) -> List<Ring> {
-  shape.polygons.flat_map(polygon => [polygon.shell] + polygon.holes)
-}
-
-pub fn expect_right_nesting(scene: [List<Point>], shape: Shape) {
-  rings = rings_of(shape).sorted_by(ring => ring.source)
-  expect rings.size == scene.size
-  for index, ring in rings {
-    expect ring.source == index
-    expect ring.corners.sorted() == Set.of(scene[index]).keys().sorted()
-    expect model.is_same_ring(ring.corners, scene[index])
-  }
-
-  // A ring is directly in another if that's the only one that surrounds it and not the other.
-  around = List.filled_by(scene.size, ring => model.rings_around(scene, ring))
-  around_inside = List.filled_by(scene.size, ring => (around[ring] + [ring]).sorted())
-  for polygon in shape.polygons {
-    shell = polygon.shell.source
-    for hole in polygon.holes { expect around[hole.source] == around_inside[shell] }
-    if polygon.island_in is some(lake) {
-      expect around[shell] == around_inside[shape.polygons[lake.polygon].holes[lake.hole].source]
-    } else {
-      expect around[shell] == []
-    }
-  }
-}
-
 test "every ring comes back once, in the ring directly around it" (seed: Int) {
   var rng = random.new(seed)
   scene = Grid.random(edit rng).sound_scene(edit rng)
@@ -126,17 +91,6 @@ test "every ring comes back once, in the ring directly around it" (seed: Int) {
 
   fan = fan_scene(edit rng)
   expect_right_nesting(fan, polygons.assemble(fan))
-}
-
-pub fn expect_rings_in_order(shape: Shape) {
-  for ring in rings_of(shape) { expect ring.corners.first() == ring.corners.min() }
-
-  shells = shape.polygons.map(polygon => polygon.shell)
-  for rings in [shells] + shape.polygons.map(polygon => polygon.holes) {
-    for i in 1..rings.size {
-      expect model.begins_before(rings[i - 1].corners, rings[i].corners)
-    }
-  }
 }
 
 test "polygons and holes are in order of their least corners, where they start" (seed: Int) {
@@ -152,7 +106,7 @@ test "the way that rings were drawn changes nothing" (seed: Int) {
   (a, b) = (polygons.assemble(scene), polygons.assemble(redrawn(edit rng, scene)))
   expect a.twice_area() == b.twice_area() and a.centroid() == b.centroid()
   expect rings_of(a).map(ring => ring.corners) == rings_of(b).map(ring => ring.corners)
-  for point in probes(edit rng, grid, scene) { expect a.locate(point) == b.locate(point) }
+  for point in grid.probes(edit rng, scene) { expect a.locate(point) == b.locate(point) }
 
   // Since the same rings came back in the same order, they're nested alike, as proved.stet
   // supposes.

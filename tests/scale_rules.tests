@@ -2,11 +2,11 @@
 import polygons { Collision, Loss, Point, Ring, RingCorner, Scaled, Shape, Unscalable }
 import random { Rng }
 import ./doubled_scenes { grow_scene }
-import ./drawing { layout_of }
+import ./drawing { layout_of, rings_of }
 import ./model
-import ./rules { expect_right_nesting, expect_rings_in_order, rings_of }
 import ./scale_model { Fraction, Verdict, bends_of, is_near, tips_of, verdict_on }
 import ./scenes { Grid, fan_scene, fits, redrawn }
+import ./shape_checks { expect_right_nesting, expect_rings_in_order }
 
 // Returns thin triangles along one slanted line. In tenths, they often vanish, turn over, or jump
 // over each other.
@@ -121,7 +121,7 @@ fn expect_right_shape(scaled: Shape, kept: [Ring], fraction: Fraction) {
   }
 }
 
-fn expect_right_report(report: [Loss], rings: [Ring], fraction: Fraction) {
+fn expect_right_losses(report: [Loss], rings: [Ring], fraction: Fraction) {
   changed = rings.filter(ring => {
     rounded = fraction.rounded(ring.corners)
     rounded.size < 3 or not tips_of(rounded).is_empty()
@@ -192,14 +192,14 @@ test "a shape is scaled as the model says, or refused for a real reason" (seed: 
     :kept(kept) = verdict_for(shape, fraction) else panic("the model refuses it")
     rings = rings_of(shape)
     expect_right_shape(scaled.shape, kept.map(position => rings[position]), fraction)
-    expect_right_report(scaled.report, rings, fraction)
+    expect_right_losses(scaled.report, rings, fraction)
   }
 }
 
 test "a ring that rounding flattens never fails the rest of a drawing" (seed: Int) {
   var rng = random.new(seed)
   plate: List<Point> = [Point(0, 1 << 30), Point(1 << 30, 1 << 30), Point(0, i32.max_value())]
-  for ring in Grid { size: 16, scale: :tiny }.sound_scene(edit rng) {
+  for ring in Grid { size: 16, spacing: :tiny }.sound_scene(edit rng) {
     // Its height is under half a new unit, and its corners are far apart along its length.
     flat = ring.map(corner => Point(1000 * corner.x, corner.y))
     scaled = polygons.scale(polygons.assemble([flat, plate]), 1, 20).shape

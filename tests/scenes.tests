@@ -5,11 +5,11 @@ import ./model
 
 // A stretched grid covers the whole range of coordinates. A nudged one also moves each point by up
 // to 1, which turns exact contacts into the narrowest of misses and crossings.
-pub type Scale = tiny | stretched | nudged
-pub data Grid { size: Int, scale: Scale }
+pub type Spacing = tiny | stretched | nudged
+pub data Grid { size: Int, spacing: Spacing }
 
 pub fn Grid.random(edit rng: Rng) -> Grid {
-  Grid { size: [3, 4, 6, 10, 16][rng.below(5)], scale: Scale.all[rng.below(3)] }
+  Grid { size: [3, 4, 6, 10, 16][rng.below(5)], spacing: Spacing.all[rng.below(3)] }
 }
 
 pub fn Grid.point(self, edit rng: Rng, x: Int, y: Int) -> Point {
@@ -18,7 +18,7 @@ pub fn Grid.point(self, edit rng: Rng, x: Int, y: Int) -> Point {
 
 fn Grid.coordinate(self, edit rng: Rng, line: Int) -> i32 {
   stretched = Int(i32.min_value()) + line * (((1 << 32) - 2) / @size)
-  match @scale {
+  match @spacing {
     :tiny => i32(line - @size / 2)
     :stretched => i32(stretched)
     :nudged => i32(stretched + rng.below(2))
@@ -41,6 +41,16 @@ pub fn Grid.ring(self, edit rng: Rng) -> List<Point> {
     (x, y) = (left + rng.below(span + 1), bottom + rng.below(span + 1))
     @point(edit rng, x, y)
   })
+}
+
+// Returns every corner, and some other points of the grid.
+pub fn Grid.probes(self, edit rng: Rng, scene: [List<Point>]) -> List<Point> {
+  others = List.filled_by(40, _ => {
+    (x, y) = (rng.below(@size + 1), rng.below(@size + 1))
+    @point(edit rng, x, y)
+  })
+
+  scene.flat_map(ring => ring) + others
 }
 
 pub fn fits(scene: [List<Point>], ring: [Point]) -> Bool {
@@ -101,7 +111,7 @@ pub fn messy_scene(seed: Int) -> List<List<Point>> {
 // Returns a few long rings on a grid of few points, so that many strands meet at most corners.
 pub fn tangled_scene(seed: Int) -> List<List<Point>> {
   var rng = random.new(seed)
-  grid = Grid { size: 2 + rng.below(5), scale: if rng.chance(0.5) { :tiny } else { :stretched } }
+  grid = Grid { size: 2 + rng.below(5), spacing: if rng.chance(0.5) { :tiny } else { :stretched } }
   count = 1 + rng.below(4)
   var rings = List.filled_by(count, _ => List.filled_by(1 + rng.below(10), _ => {
     (x, y) = (rng.below(grid.size + 1), rng.below(grid.size + 1))
@@ -116,7 +126,7 @@ pub fn tangled_scene(seed: Int) -> List<List<Point>> {
 // others touch and cross them.
 fn stacked_scene(seed: Int) -> List<List<Point>> {
   var rng = random.new(seed)
-  grid = Grid { size: 6, scale: if rng.chance(0.5) { :tiny } else { :stretched } }
+  grid = Grid { size: 6, spacing: if rng.chance(0.5) { :tiny } else { :stretched } }
   (run, rise) = [(1, 0), (0, 1), (1, 1), (1, -1)][rng.below(4)]
   count = 2 + rng.below(4)
   rings = List.filled_by(count, _ => List.filled_by(3 + rng.below(6), _ => {

@@ -5,14 +5,14 @@ import ./drawing { box, drawn, shape_of }
 const lake = "4,4 6,4 6,6 4,6 | 0,10 10,10 10,0 0,0 0,10 | 20,0 23,0 20,3 | 2,2 8,2 8,2 8,8 2,8"
 
 // Lists each shell's position in the input, followed by those of its holes.
-fn layout(text: Str) -> Text {
+fn nesting_of(text: Str) -> Text {
   shape_of(text).polygons
     .map(polygon => "{polygon.shell.source}{polygon.holes.map(hole => hole.source)}")
     .join(" ")
 }
 
 test "loose rings become shells, holes and islands" {
-  expect layout(lake) == "1[3] 0[] 2[]"
+  expect nesting_of(lake) == "1[3] 0[] 2[]"
 
   shape = shape_of(lake)
   expect shape.polygons[0].shell.corners == drawn("0,0 10,0 10,10 0,10")[0]
@@ -25,13 +25,13 @@ test "loose rings become shells, holes and islands" {
 
 test "rings that touch are nested properly" {
   // Every corner of the hole is on the shell.
-  expect layout("2,0 4,2 2,4 0,2 | 0,0 4,0 4,4 0,4") == "1[0]"
+  expect nesting_of("2,0 4,2 2,4 0,2 | 0,0 4,0 4,4 0,4") == "1[0]"
 
   // Every corner of the triangle is on the other ring, but it sits outside, in a notch.
-  expect layout("0,0 6,0 6,6 5,6 5,1 1,1 1,6 0,6 | 1,4 3,1 5,4") == "0[] 1[]"
+  expect nesting_of("0,0 6,0 6,6 5,6 5,1 1,1 1,6 0,6 | 1,4 3,1 5,4") == "0[] 1[]"
 
   // All four begin at the same corner.
-  expect layout("0,0 3,2 2,3 | 0,0 20,0 0,20 | 0,0 9,-1 9,-5 | 0,0 9,1 1,9") == "2[] 1[3] 0[]"
+  expect nesting_of("0,0 3,2 2,3 | 0,0 20,0 0,20 | 0,0 9,-1 9,-5 | 0,0 9,1 1,9") == "2[] 1[3] 0[]"
 }
 
 fn locate_by_lake(x: i32, y: i32) -> Location { shape_of(lake).locate(Point(x, y)) }

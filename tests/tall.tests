@@ -6,8 +6,8 @@ import ./listed_faults { expect_each_corners_fault, expect_faults_in_order }
 import ./model
 import ./real_faults { expect_crossings_and_overlaps, expect_real_faults }
 import ./refusals { faults_of }
-import ./rules { expect_right_nesting, expect_rings_in_order }
-import ./scenes { Grid, Scale, fits, redrawn }
+import ./scenes { Grid, Spacing, fits, redrawn }
+import ./shape_checks { expect_right_nesting, expect_rings_in_order }
 
 const teeth = 60
 const pitch = 12  // From one tooth to the next.
@@ -15,38 +15,38 @@ const height = teeth * pitch
 const width = 12
 
 // The columns are far apart, so that a stretched scene covers the whole range both ways.
-fn point(edit rng: Rng, scale: Scale, x: Int, y: Int) -> Point {
-  Grid { size: height, scale }.point(edit rng, x * (height / width), y)
+fn point(edit rng: Rng, spacing: Spacing, x: Int, y: Int) -> Point {
+  Grid { size: height, spacing }.point(edit rng, x * (height / width), y)
 }
 
 // One ring of many corners, with room for others in its teeth and between them.
-fn comb(edit rng: Rng, scale: Scale) -> List<Point> {
+fn comb(edit rng: Rng, spacing: Spacing) -> List<Point> {
   var corners: List<(Int, Int)> = [(1, height - 1), (1, 1)]
   for bottom in 1..height by pitch {
     (tip, top) = (rng.between(7, width - 1), bottom + pitch / 2)
     corners.extend([(2, bottom), (tip, bottom), (tip, top), (2, top)])
   }
 
-  corners.map(((x, y)) => point(edit rng, scale, x, y))
+  corners.map(((x, y)) => point(edit rng, spacing, x, y))
 }
 
-fn sliver(edit rng: Rng, scale: Scale) -> List<Point> {
+fn sliver(edit rng: Rng, spacing: Spacing) -> List<Point> {
   bottom = rng.below(height - 3)
   List.filled_by(3, corner => {
     x = rng.between([2, 2, 6][corner], [5, width, width][corner])
     y = bottom + rng.below(4)
-    point(edit rng, scale, x, y)
+    point(edit rng, spacing, x, y)
   })
 }
 
 fn is_above(a: [Point], b: [Point]) -> Bool { a.all(high => b.all(low => high.y > low.y)) }
 
-fn tall_scene(edit rng: Rng, scale: Scale) -> List<List<Point>> {
+fn tall_scene(edit rng: Rng, spacing: Spacing) -> List<List<Point>> {
   frame = [(0, 0), (width, 0), (width, height), (0, height)]
-  var scene: List<List<Point>> = [frame.map(((x, y)) => point(edit rng, scale, x, y))]
-  scene.push(comb(edit rng, scale))
+  var scene: List<List<Point>> = [frame.map(((x, y)) => point(edit rng, spacing, x, y))]
+  scene.push(comb(edit rng, spacing))
   while scene.size < 120 {
-    ring = sliver(edit rng, scale)
+    ring = sliver(edit rng, spacing)
     near = scene.filter(other => not is_above(ring, other) and not is_above(other, ring))
     if fits(near, ring) { scene.push(ring) }
   }
@@ -65,28 +65,28 @@ fn expect_several_blocks(scene: [List<Point>], x: i32) {
   expect cut > 2 * 128
 }
 
-test "a tall scene is assembled as the model says" (seed: Int, scale: Scale) {
+test "a tall scene is assembled as the model says" (seed: Int, spacing: Spacing) {
   var rng = random.new(seed)
-  rings = tall_scene(edit rng, scale)
+  rings = tall_scene(edit rng, spacing)
   scene = redrawn(edit rng, rings)
-  expect_several_blocks(scene, point(edit rng, scale, 5, 0).x)
+  expect_several_blocks(scene, point(edit rng, spacing, 5, 0).x)
 
   shape = polygons.assemble(scene)
   expect_right_nesting(scene, shape)
   expect_rings_in_order(shape)
   for _ in 0..200 {
     (x, y) = (rng.between(0, width), rng.between(0, height))
-    probe = point(edit rng, scale, x, y)
+    probe = point(edit rng, spacing, x, y)
     expect shape.locate(probe) == model.locate(scene, probe)
   }
 }
 
-test "a tall scene's faults are the model's" (seed: Int, scale: Scale) {
+test "a tall scene's faults are the model's" (seed: Int, spacing: Spacing) {
   var rng = random.new(seed)
-  var rings = tall_scene(edit rng, scale)
-  for _ in 0..40 { rings.push(sliver(edit rng, scale)) }
+  var rings = tall_scene(edit rng, spacing)
+  for _ in 0..40 { rings.push(sliver(edit rng, spacing)) }
   scene = redrawn(edit rng, rings)
-  expect_several_blocks(scene, point(edit rng, scale, 5, 0).x)
+  expect_several_blocks(scene, point(edit rng, spacing, 5, 0).x)
 
   faults = faults_of(scene)
   expect not faults.is_empty()
