@@ -1,11 +1,11 @@
 // Traces a fault in a draft's rings back to a corner of the original.
-import /src/edge { Edge }
-import /src/fault { Contact, Crossing, Fault, Overlap }
-import /src/point { Point }
-import /src/ratio { Ratio }
-import /src/ring_corner { has_corner }
-import /src/shape { RingId, Shape }
-import /src/unscalable { Collision }
+import ../edge { Edge }
+import ../fault { Contact, Crossing, Fault, Overlap }
+import ../point { Point }
+import ../ratio { Ratio }
+import ../ring_corner { has_corner }
+import ../shape { RingId, Shape }
+import ../unscalable { Collision }
 import ./draft { scaled_corners }
 
 // Takes the fault that assembling found in a draft's rings.

@@ -1,11 +1,11 @@
 // Rounds and trims a shape's rings, so that they can be assembled again.
-import /src/loss { Loss, times_left_out }
-import /src/point { Point }
-import /src/ratio { Ratio }
-import /src/ring { Ring }
-import /src/ring_corner { RingCorner }
-import /src/shape { RingId, Shape }
-import /src/trim { Trimmed, trim }
+import ../loss { Loss, times_left_out }
+import ../point { Point }
+import ../ratio { Ratio }
+import ../ring { Ring }
+import ../ring_corner { RingCorner }
+import ../shape { RingId, Shape }
+import ../trim { Trimmed, trim }
 
 // The rings that are large enough to keep. `rings[i]` is `origins[i]`, rounded and trimmed.
 pub data Draft { rings: List<List<Point>>, origins: List<RingId>, report: List<Loss> }

@@ -1,6 +1,6 @@
 // Finds a ring that rounding has taken out of the ring around it, or into another.
-import /src/ring_corner { RingCorner, has_corner }
-import /src/shape { Provisional, RingId, Shape }
+import ../ring_corner { RingCorner, has_corner }
+import ../shape { Provisional, RingId, Shape }
 
 // Returns the first ring of an assembled draft that isn't directly inside the same ring as before.
 // Sound rings can still be misplaced: a small one can jump an edge, or outlast the ring around it.

@@ -1,8 +1,8 @@
 // Finds the corners that scaling would take out of the range of coordinates.
-import /src/point { Point }
-import /src/ratio { Ratio }
-import /src/ring_corner { RingCorner, has_corner }
-import /src/shape { RingId, Shape }
+import ../point { Point }
+import ../ratio { Ratio }
+import ../ring_corner { RingCorner, has_corner }
+import ../shape { RingId, Shape }
 
 pub spec fn stays_in_range(shape: Shape, ratio: Ratio) -> Bool {
   every id: RingId {
