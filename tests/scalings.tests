@@ -9,9 +9,25 @@ fn scaled(text: Str, numerator: Int, denominator: Int) -> Shape {
   polygons.scale(shape_of(text), numerator, denominator).shape
 }
 
+fn report_of(text: Str, numerator: Int, denominator: Int) -> List<Text> {
+  report = polygons.scale(shape_of(text), numerator, denominator).report
+  report.map(loss => loss.text())
+}
+
 fn why_unscalable(text: Str, numerator: Int, denominator: Int) -> Unscalable {
   scaling_refusal(shape_of(text), numerator, denominator) else panic("the shape was scaled")
 }
+
+fn collision_in_tenths(text: Str) -> Text {
+  :collision(Collision { source, corner, other }) =
+    why_unscalable(text, 1, 10) else return "no collision"
+  if other is some(second) { "{source} and {second} at {corner}" } else { "{source} at {corner}" }
+}
+
+const sharp_triangle = "0,0 10,0 1000,0 1000,400 10,4"
+const thin_finger = "0,0 100,0 100,50 150,50 200,50 200,53 170,53 100,53 100,100 0,100"
+
+// Rounding, and the rings that come of it.
 
 test "millimeters become centimeters" {
   shape = scaled("{box(0, 0, 104, 96)} | {box(15, 25, 44, 55)}", 1, 10)
@@ -26,6 +42,11 @@ test "halves go to the even side" {
   expect half.centroid()?.to_point() == Point(-1, 1)
   expect layout_of(scaled(box(-7, -5, 5, 7), 3, 2)) == ["0: {box(-10, -8, 8, 10)}"]
   expect layout_of(scaled(box(-7, -5, 5, 7), 6, 4)) == ["0: {box(-10, -8, 8, 10)}"]
+}
+
+test "just under a half rounds down" {
+  shape = scaled(box(0, 0, 1_073_741_824, 2_147_483_647), 2_147_483_646, 2_147_483_647)
+  expect layout_of(shape) == ["0: {box(0, 0, 1_073_741_823, 2_147_483_646)}"]
 }
 
 test "corners that land together merge, and one in a straight side stays" {
@@ -46,23 +67,20 @@ test "scaled polygons are in the order of their new corners" {
   expect shape.twice_area() == 56
 }
 
-test "specks are left out" {
-  rings = "{box(0, 0, 100, 100)} | {box(41, 41, 43, 43)} | {box(200, 0, 260, 3)}"
-  expect layout_of(scaled(rings, 1, 10)) == ["0: {box(0, 0, 10, 10)}"]
-
-  empty = scaled(rings, 1, 1000)
-  expect empty.polygons.is_empty() and empty.centroid() is none
-  expect polygons.scale(empty, 7, 1).shape.polygons.is_empty()
+test "a thin ring that rounding turns over is directed again" {
+  expect layout_of(scaled("0,0 1000,100 440,45", 1, 10)) == ["0: 0,0 44,4 100,10"]
+  expect layout_of(scaled("{box(-50, -50, 1050, 150)} | 0,0 1000,100 440,45", 1, 10))
+    == ["0: {box(-5, -5, 105, 15)} | 1: 0,0 100,10 44,4"]
 }
 
-test "a repaired shape keeps its sources" {
-  twin = box(20, 0, 30, 10)
-  repaired = polygons.repair(drawn(" | {twin} | {twin} | {box(0, 0, 10, 10)}")).shape
-  tripled = polygons.scale(repaired, 3, 1).shape
-  expect layout_of(tripled) == ["3: {box(0, 0, 30, 30)}", "1: {box(60, 0, 90, 30)}"]
-  expect tripled.twice_area() == 3600
-  expect layout_of(polygons.scale(tripled, 1, 3).shape) == layout_of(repaired)
+test "rings may come to touch at a point" {
+  shape =
+    scaled("{box(0, 0, 100, 100)} | 3,50 50,30 97,50 50,70 | {box(102, 102, 120, 120)}", 1, 10)
+  expect layout_of(shape)
+    == ["0: {box(0, 0, 10, 10)} | 1: 0,5 5,7 10,5 5,3", "2: {box(10, 10, 12, 12)}"]
 }
+
+// The range of coordinates, and of the fraction.
 
 test "scaling reaches the ends of the range, and no further" {
   expect layout_of(scaled(box(-1_073_741_824, 0, 1_073_741_823, 1), 2, 1))
@@ -74,23 +92,6 @@ test "scaling reaches the ends of the range, and no further" {
   expect reason.at().to_point() == Point(1_073_741_824, 0)
 }
 
-test "just under a half rounds down" {
-  shape = scaled(box(0, 0, 1_073_741_824, 2_147_483_647), 2_147_483_646, 2_147_483_647)
-  expect layout_of(shape) == ["0: {box(0, 0, 1_073_741_823, 2_147_483_646)}"]
-}
-
-test "a gap that closes is a collision" {
-  reason = why_unscalable("{box(0, 0, 50, 50)} | {box(53, 20, 90, 40)}", 1, 10)
-  expect reason.text() == "rounding would make ring 1 run into ring 0 near (53, 20)"
-  expect reason.at().to_point() == Point(53, 20)
-}
-
-test "a hole that jumps out of its shell is misplaced" {
-  reason = why_unscalable("0,6 1000,106 0,106 | 10,14 20,14 120,24", 1, 10)
-  expect reason.text() == "rounding would change which ring surrounds ring 1 at (10, 14)"
-  expect reason.at().to_point() == Point(10, 14)
-}
-
 test "the corner that's out of range is the least of all the rings'" {
   far: i32 = 2_000_000_000
   rings = "0,0 {far},0 0,9 | 5,20 9,20 7,{far} | 6,-20 9,-20 7,{-far}"
@@ -98,10 +99,107 @@ test "the corner that's out of range is the least of all the rings'" {
     == :out_of_range(RingCorner { source: 2, corner: Point(7, -far) })
 }
 
-fn collision_in_tenths(text: Str) -> Text {
-  :collision(Collision { source, corner, other }) =
-    why_unscalable(text, 1, 10) else return "no collision"
-  if other is some(second) { "{source} and {second} at {corner}" } else { "{source} at {corner}" }
+test "enlarging can trim a corner, but it has to be in range first" {
+  expect layout_of(scaled("0,0 4,-10 3,1 200,100", 3, 2)) == ["0: 0,0 6,-15 4,2"]
+  expect report_of("0,0 4,-10 3,1 200,100", 3, 2) == ["ring 0 was trimmed, at (200, 100)"]
+  expect why_unscalable("0,0 4,-10 3,1 2000000000,1000000000", 3, 2)
+    == :out_of_range(RingCorner { source: 0, corner: Point(2_000_000_000, 1_000_000_000) })
+}
+
+test "a numerator or a denominator that's out of range panics" {
+  sim.allow_panics(1)
+  bad = each(0, -1, 2_147_483_648)
+  (numerator, denominator) = each((bad, 1), (1, bad), (bad, bad))
+  empty = polygons.assemble([])
+  expect tasks.isolated(
+    () => polygons.scale(empty, numerator, denominator).shape.twice_area()
+  ) fails tasks.StopReport { .. }
+}
+
+// Tips that are trimmed.
+
+test "a sharp corner is trimmed" {
+  shape = scaled(sharp_triangle, 1, 10)
+  expect layout_of(shape) == ["0: 1,0 100,0 100,40"]
+  expect shape.twice_area() == 3960 and shape.locate(Point(0, 0)) == :outside
+  expect layout_of(scaled(sharp_triangle, 2, 1)) == ["0: 0,0 20,0 2000,0 2000,800 20,8"]
+}
+
+test "a thin finger is trimmed" {
+  shape = scaled(thin_finger, 1, 10)
+  expect layout_of(shape) == ["0: 0,0 10,0 10,5 10,10 0,10"]
+  expect shape.twice_area() == 200 and shape.locate(Point(15, 5)) == :outside
+}
+
+test "a finger that's trimmed doesn't run into its neighbor" {
+  expect layout_of(scaled("{thin_finger} | {box(130, 54, 180, 90)}", 1, 10))
+    == ["0: 0,0 10,0 10,5 10,10 0,10", "1: {box(13, 5, 18, 9)}"]
+}
+
+test "a trimmed ring is reported once, and merging alone isn't" {
+  expect report_of(sharp_triangle, 1, 10) == ["ring 0 was trimmed, at (0, 0)"]
+  expect report_of(sharp_triangle, 2, 1) == []
+  expect report_of(thin_finger, 1, 10) == ["ring 0 was trimmed, at (200, 50)"]
+  expect report_of("0,50 4,0 50,0 100,0 102,3 100,50", 1, 10) == []
+}
+
+// Rings that are left out.
+
+const specks = "200,0 230,0 260,0 260,3 200,3 | 0,0 100,0 100,100 0,100 | 41,41 43,41 43,43 41,43"
+  + " | 300,0 340,40 320,23"
+
+test "specks are left out" {
+  rings = "{box(0, 0, 100, 100)} | {box(41, 41, 43, 43)} | {box(200, 0, 260, 3)}"
+  expect layout_of(scaled(rings, 1, 10)) == ["0: {box(0, 0, 10, 10)}"]
+
+  empty = scaled(rings, 1, 1000)
+  expect empty.polygons.is_empty() and empty.centroid() is none
+  expect polygons.scale(empty, 7, 1).shape.polygons.is_empty()
+}
+
+test "a speck is left out, however many corners it has" {
+  expect layout_of(scaled(specks, 1, 10)) == ["1: {box(0, 0, 10, 10)}"]
+
+  // One goes flat, one goes back and forth between two points, and one is bent.
+  sliver = each("0,0 100,0 50,3", "0,0 100,0 3,2 100,4 0,4", "0,0 100,0 100,3 3,3 3,100 0,100")
+  expect scaled(sliver, 1, 10).polygons.is_empty()
+}
+
+test "specks are reported in the original shape's order" {
+  expect report_of(specks, 1, 10) == [
+    "ring 2 was left out, at (41, 41)",
+    "ring 0 was left out, at (200, 0)",
+    "ring 3 was left out, at (300, 0)",
+  ]
+}
+
+test "a slot that closes is reported" {
+  plate = box(0, 0, 100_000, 100)
+  narrow = "{plate} | {box(10, 35, 99_990, 45)}"
+  expect layout_of(scaled(narrow, 1, 10)) == ["0: {box(0, 0, 10_000, 10)}"]
+  expect report_of(narrow, 1, 10) == ["ring 1 was left out, at (10, 35)"]
+
+  wide = "{plate} | {box(10, 35, 99_990, 55)}"
+  expect layout_of(scaled(wide, 1, 10)) == ["0: {box(0, 0, 10_000, 10)} | 1: 1,4 1,6 9999,6 9999,4"]
+  expect report_of(wide, 1, 10) == []
+}
+
+test "a hole is trimmed, and its island is left out" {
+  rings = "{box(501, 101, 503, 103)} | {sharp_triangle} | {box(-100, -100, 1100, 500)}"
+  shape = scaled(rings, 1, 10)
+  expect layout_of(shape) == ["2: {box(-10, -10, 110, 50)} | 1: 1,0 100,40 100,0"]
+  expect shape.twice_area() == 10_440
+  expect shape.locate(Point(0, 0)) == :inside and shape.locate(Point(50, 10)) == :outside
+  expect report_of(rings, 1, 10)
+    == ["ring 1 was trimmed, at (0, 0)", "ring 0 was left out, at (501, 101)"]
+}
+
+// Collisions.
+
+test "a gap that closes is a collision" {
+  reason = why_unscalable("{box(0, 0, 50, 50)} | {box(53, 20, 90, 40)}", 1, 10)
+  expect reason.text() == "rounding would make ring 1 run into ring 0 near (53, 20)"
+  expect reason.at().to_point() == Point(53, 20)
 }
 
 test collision_in_tenths {
@@ -115,17 +213,37 @@ test collision_in_tenths {
   "0,4 10000,14 0,900 | 3000,6 9000,4 9000,-10"                       => "1 and 0 at (3000, 6)"
 }
 
-test "rings may come to touch at a point" {
-  shape =
-    scaled("{box(0, 0, 100, 100)} | 3,50 50,30 97,50 50,70 | {box(102, 102, 120, 120)}", 1, 10)
-  expect layout_of(shape)
-    == ["0: {box(0, 0, 10, 10)} | 1: 0,5 5,7 10,5 5,3", "2: {box(10, 10, 12, 12)}"]
+test "a neck has no tip, so it's still a collision" {
+  neck = "0,0 100,0 100,50 200,50 200,0 300,0 300,100 200,100 200,53 100,53 100,100 0,100"
+  expect collision_in_tenths(neck) == "0 at (100, 50)"
 }
 
-test "a thin ring that rounding turns over is directed again" {
-  expect layout_of(scaled("0,0 1000,100 440,45", 1, 10)) == ["0: 0,0 44,4 100,10"]
-  expect layout_of(scaled("{box(-50, -50, 1050, 150)} | 0,0 1000,100 440,45", 1, 10))
-    == ["0: {box(-5, -5, 105, 15)} | 1: 0,0 100,10 44,4"]
+test "a collision's corner is traced back past the tips that were trimmed" {
+  expect collision_in_tenths("-90,0 -40,0 100,0 100,50 51,3 0,50 0,3 -40,3") == "0 at (51, 3)"
+  expect collision_in_tenths("{thin_finger} | {box(20, 103, 80, 150)}") == "1 and 0 at (20, 103)"
+}
+
+test "rings that touch can collide when they're enlarged by a fraction" {
+  rings = "0,0 6,2 0,2 | 3,1 2,-4 4,-4"
+  expect why_unscalable(rings, 3, 2).text()
+    == "rounding would make ring 1 run into ring 0 near (3, 1)"
+
+  doubled = scaled(rings, 2, 1)
+  expect doubled.polygons.size == 2 and doubled.twice_area() == 88
+  expect report_of(rings, 2, 1) == []
+}
+
+// Misplaced rings.
+
+test "a hole that jumps out of its shell is misplaced" {
+  reason = why_unscalable("0,6 1000,106 0,106 | 10,14 20,14 120,24", 1, 10)
+  expect reason.text() == "rounding would change which ring surrounds ring 1 at (10, 14)"
+  expect reason.at().to_point() == Point(10, 14)
+}
+
+test "a shell that jumps into another is misplaced" {
+  expect why_unscalable("0,4 1000,104 0,104 | 80,6 90,6 190,16", 1, 10)
+    == :misplaced(RingCorner { source: 1, corner: Point(80, 6) })
 }
 
 // Each of these is around the next. In tenths, the first two have two corners, and the last three.
@@ -146,9 +264,15 @@ test "a ring can't outlast the ring around it" {
     == misplaced
 }
 
-test "a shell that jumps into another is misplaced" {
-  expect why_unscalable("0,4 1000,104 0,104 | 80,6 90,6 190,16", 1, 10)
-    == :misplaced(RingCorner { source: 1, corner: Point(80, 6) })
+// Repaired shapes, whose rings can share a source.
+
+test "a repaired shape keeps its sources" {
+  twin = box(20, 0, 30, 10)
+  repaired = polygons.repair(drawn(" | {twin} | {twin} | {box(0, 0, 10, 10)}")).shape
+  tripled = polygons.scale(repaired, 3, 1).shape
+  expect layout_of(tripled) == ["3: {box(0, 0, 30, 30)}", "1: {box(60, 0, 90, 30)}"]
+  expect tripled.twice_area() == 3600
+  expect layout_of(polygons.scale(tripled, 1, 3).shape) == layout_of(repaired)
 }
 
 test "repaired rings that share a source stay apart" {
@@ -162,89 +286,6 @@ test "repaired rings that share a source stay apart" {
     other: some(0),
     ..,
   })
-}
-
-test "a numerator or a denominator that's out of range panics" {
-  sim.allow_panics(1)
-  bad = each(0, -1, 2_147_483_648)
-  (numerator, denominator) = each((bad, 1), (1, bad), (bad, bad))
-  empty = polygons.assemble([])
-  expect tasks.isolated(
-    () => polygons.scale(empty, numerator, denominator).shape.twice_area()
-  ) fails tasks.StopReport { .. }
-}
-
-const sharp_triangle = "0,0 10,0 1000,0 1000,400 10,4"
-const thin_finger = "0,0 100,0 100,50 150,50 200,50 200,53 170,53 100,53 100,100 0,100"
-
-test "a sharp corner is trimmed" {
-  shape = scaled(sharp_triangle, 1, 10)
-  expect layout_of(shape) == ["0: 1,0 100,0 100,40"]
-  expect shape.twice_area() == 3960 and shape.locate(Point(0, 0)) == :outside
-  expect layout_of(scaled(sharp_triangle, 2, 1)) == ["0: 0,0 20,0 2000,0 2000,800 20,8"]
-}
-
-test "a thin finger is trimmed" {
-  shape = scaled(thin_finger, 1, 10)
-  expect layout_of(shape) == ["0: 0,0 10,0 10,5 10,10 0,10"]
-  expect shape.twice_area() == 200 and shape.locate(Point(15, 5)) == :outside
-}
-
-test "a neck has no tip, so it's still a collision" {
-  neck = "0,0 100,0 100,50 200,50 200,0 300,0 300,100 200,100 200,53 100,53 100,100 0,100"
-  expect collision_in_tenths(neck) == "0 at (100, 50)"
-}
-
-const specks = "200,0 230,0 260,0 260,3 200,3 | 0,0 100,0 100,100 0,100 | 41,41 43,41 43,43 41,43"
-  + " | 300,0 340,40 320,23"
-
-test "a speck is left out, however many corners it has" {
-  expect layout_of(scaled(specks, 1, 10)) == ["1: {box(0, 0, 10, 10)}"]
-
-  // One goes flat, one goes back and forth between two points, and one is bent.
-  sliver = each("0,0 100,0 50,3", "0,0 100,0 3,2 100,4 0,4", "0,0 100,0 100,3 3,3 3,100 0,100")
-  expect scaled(sliver, 1, 10).polygons.is_empty()
-}
-
-test "a collision's corner is traced back past the tips that were trimmed" {
-  expect collision_in_tenths("-90,0 -40,0 100,0 100,50 51,3 0,50 0,3 -40,3") == "0 at (51, 3)"
-  expect collision_in_tenths("{thin_finger} | {box(20, 103, 80, 150)}") == "1 and 0 at (20, 103)"
-}
-
-test "a finger that's trimmed doesn't run into its neighbor" {
-  expect layout_of(scaled("{thin_finger} | {box(130, 54, 180, 90)}", 1, 10))
-    == ["0: 0,0 10,0 10,5 10,10 0,10", "1: {box(13, 5, 18, 9)}"]
-}
-
-fn report_of(text: Str, numerator: Int, denominator: Int) -> List<Text> {
-  report = polygons.scale(shape_of(text), numerator, denominator).report
-  report.map(loss => loss.text())
-}
-
-test "a slot that closes is reported" {
-  plate = box(0, 0, 100_000, 100)
-  narrow = "{plate} | {box(10, 35, 99_990, 45)}"
-  expect layout_of(scaled(narrow, 1, 10)) == ["0: {box(0, 0, 10_000, 10)}"]
-  expect report_of(narrow, 1, 10) == ["ring 1 was left out, at (10, 35)"]
-
-  wide = "{plate} | {box(10, 35, 99_990, 55)}"
-  expect layout_of(scaled(wide, 1, 10)) == ["0: {box(0, 0, 10_000, 10)} | 1: 1,4 1,6 9999,6 9999,4"]
-  expect report_of(wide, 1, 10) == []
-}
-
-test "specks are reported in the original shape's order" {
-  expect report_of(specks, 1, 10) == [
-    "ring 2 was left out, at (41, 41)",
-    "ring 0 was left out, at (200, 0)",
-    "ring 3 was left out, at (300, 0)",
-  ]
-}
-
-test "a trimmed ring is reported once, and merging alone isn't" {
-  expect report_of(sharp_triangle, 1, 10) == ["ring 0 was trimmed, at (0, 0)"]
-  expect report_of(sharp_triangle, 2, 1) == []
-  expect report_of(thin_finger, 1, 10) == ["ring 0 was trimmed, at (200, 50)"]
-  expect report_of("0,50 4,0 50,0 100,0 102,3 100,50", 1, 10) == []
 }
 
 test "rings that share a source are reported apart" {
@@ -264,31 +305,4 @@ test "scaling can cut a repaired polygon in two, and a second repair splits it" 
   halves = polygons.repair([cut.shell.corners, cut.holes[0].corners]).shape
   expect layout_of(halves) == ["0: 0,0 10,0 10,5 5,3 0,5", "0: 0,5 5,7 10,5 10,10 0,10"]
   expect halves.polygons.map(polygon => polygon.twice_area()) == [80, 80]
-}
-
-test "rings that touch can collide when they're enlarged by a fraction" {
-  rings = "0,0 6,2 0,2 | 3,1 2,-4 4,-4"
-  expect why_unscalable(rings, 3, 2).text()
-    == "rounding would make ring 1 run into ring 0 near (3, 1)"
-
-  doubled = scaled(rings, 2, 1)
-  expect doubled.polygons.size == 2 and doubled.twice_area() == 88
-  expect report_of(rings, 2, 1) == []
-}
-
-test "enlarging can trim a corner, but it has to be in range first" {
-  expect layout_of(scaled("0,0 4,-10 3,1 200,100", 3, 2)) == ["0: 0,0 6,-15 4,2"]
-  expect report_of("0,0 4,-10 3,1 200,100", 3, 2) == ["ring 0 was trimmed, at (200, 100)"]
-  expect why_unscalable("0,0 4,-10 3,1 2000000000,1000000000", 3, 2)
-    == :out_of_range(RingCorner { source: 0, corner: Point(2_000_000_000, 1_000_000_000) })
-}
-
-test "a hole is trimmed, and its island is left out" {
-  rings = "{box(501, 101, 503, 103)} | {sharp_triangle} | {box(-100, -100, 1100, 500)}"
-  shape = scaled(rings, 1, 10)
-  expect layout_of(shape) == ["2: {box(-10, -10, 110, 50)} | 1: 1,0 100,40 100,0"]
-  expect shape.twice_area() == 10_440
-  expect shape.locate(Point(0, 0)) == :inside and shape.locate(Point(50, 10)) == :outside
-  expect report_of(rings, 1, 10)
-    == ["ring 1 was trimmed, at (0, 0)", "ring 0 was left out, at (501, 101)"]
 }
