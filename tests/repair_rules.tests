@@ -1,4 +1,4 @@
-// Repair's rules in NOTES.md, tried on random scenes.
+// Repair's rules in README.md and NOTES.md, tried on random scenes.
 import polygons { CopiedRing, Discard, EmptyCover, Invalid, Point, Polygon, Repaired, Shape }
 import random { Rng }
 import ./cover_model { Piece, Survey, covers, cut, is_on_ring, pieces_of, segments_of }

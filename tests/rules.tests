@@ -1,4 +1,4 @@
-// The rules in NOTES.md, tried on random scenes.
+// The rules in README.md and NOTES.md, tried on random scenes.
 import polygons { ExactPoint, Point }
 import random
 import ./drawing { rings_of }

@@ -1,4 +1,4 @@
-// Scaling's rules in NOTES.md, tried on random shapes.
+// Scaling's rules in README.md and NOTES.md, tried on random shapes.
 import polygons { Collision, Loss, Point, Ring, RingCorner, Scaled, Shape, Unscalable }
 import random { Rng }
 import ./doubled_scenes { grow_scene }
